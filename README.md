@@ -1,0 +1,3 @@
+# Paste and Paper
+
+Run a bill-posting business during election month.
