@@ -1,11 +1,11 @@
 // Paste and Paper: run a bill-posting business during election month.
+import ./picture { wall_picture }
 import ./poster { Poster, Spot }
+import ./wall { Placement, Wall }
 
 fn main() {
+  var wall = Wall()
   poster = Poster { client: :hobb, format: :big, crew: :player }
-  for row in 0..poster.format.height {
-    var line = ""
-    for column in 0..poster.format.width { line.push_char(poster.ink_at(Spot { column, row })) }
-    Console.print(line)
-  }
+  wall.paste(Placement { poster, corner: Spot { column: 8, row: 2 } })
+  for line in wall_picture(wall) { Console.print(line) }
 }

@@ -1,0 +1,31 @@
+// Shorthand for the tests' walls.
+import ./clients { Client }
+import ./poster { Crew, Format, Poster, Spot }
+import ./wall { Placement, Wall, wall_height, wall_width }
+
+pub fn small(client: Client, column: Int, row: Int, crew: Crew = :player) -> Placement {
+  Placement { poster: Poster { client, format: :small, crew }, corner: Spot { column, row } }
+}
+
+pub fn big(client: Client, column: Int, row: Int, crew: Crew = :player) -> Placement {
+  Placement { poster: Poster { client, format: :big, crew }, corner: Spot { column, row } }
+}
+
+pub fn wall_of(placements: [Placement]) -> Wall {
+  var wall = Wall()
+  for placement in placements { wall.paste(placement) }
+  wall
+}
+
+// What a test generates in place of a Placement, since every one of these fits on the wall.
+pub data AnyPlacement { client: Client, format: Format, crew: Crew, across: u8, down: u8 }
+
+pub fn AnyPlacement.placement(self) -> Placement {
+  Placement {
+    poster: Poster { client: @client, format: @format, crew: @crew },
+    corner: Spot {
+      column: Int(@across) % (wall_width - @format.width + 1),
+      row: Int(@down) % (wall_height - @format.height + 1),
+    },
+  }
+}
