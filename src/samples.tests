@@ -13,7 +13,7 @@ pub fn big(client: Client, column: Int, row: Int, crew: Crew = :player) -> Place
 
 pub fn wall_of(placements: [Placement]) -> Wall {
   var wall = Wall()
-  for placement in placements { wall.paste(placement) }
+  for placement in placements { wall.paste(placement, 6) }
   wall
 }
 

@@ -17,16 +17,60 @@ pub fn Placement.covers(self, spot: Spot) -> Bool {
     and @corner.row <= spot.row < @corner.row + @poster.format.height
 }
 
+pub fn Placement.spots(self) -> List<Spot> {
+  claim not result.is_empty()
+  claim every spot in result { @covers(spot) }
+  claim every spot: Spot {
+    if @covers(spot) { result.has(spot) }
+  }
+
+  var spots = List<Spot>()
+  for row in @corner.row..@corner.row + @poster.format.height {
+    invariant every spot: Spot { spots.has(spot) == (@covers(spot) and spot.row < row) }
+
+    for column in @corner.column..@corner.column + @poster.format.width {
+      invariant every spot: Spot {
+        spots.has(spot) == (@covers(spot) and (spot.row, spot.column) < (row, column))
+      }
+
+      spots.push(Spot { column, row })
+    }
+  }
+
+  prove spots.has(@corner)
+  spots
+}
+
 pub fn Placement.ink_at(self, spot: Spot) -> Char {
   @poster.ink_at(Spot { column: spot.column - @corner.column, row: spot.row - @corner.row })
 }
 
-pub data Sheet { placement: Placement }
+// A sheet is stuck to whatever it touched when it was pasted: the brick, the sheets whose ids are
+// in `stuck_to`, or both. `grip` is the strength that its paste has left, and is 0 once it has
+// fallen.
+pub data Sheet { placement: Placement, is_on_brick: Bool, stuck_to: List<Int>, grip: Size }
 
-pub fn Sheet.is_at(self, spot: Spot) -> Bool { @placement.covers(spot) }
+pub fn Sheet.is_up(self) -> Bool { @grip > 0 }
 
-// The sheets are in the order that they were pasted, and a sheet's id is its position.
+pub fn Sheet.is_at(self, spot: Spot) -> Bool { @is_up() and @placement.covers(spot) }
+
+pub spec fn has_a_hold(sheets: [Sheet], id: Int) -> Bool {
+  0 <= id < sheets.size
+    and (sheets[id].is_on_brick
+      or any below in sheets[id].stuck_to { 0 <= below < id and sheets[below].grip > 0 })
+}
+
+// The sheets are in the order that they were pasted, and a sheet's id is its position. Those that
+// have fallen stay in the list, so that ids never change.
 pub type Wall { pub readonly sheets: List<Sheet> = [] }
+  claim every id, sheet in @sheets {
+    every below in sheet.stuck_to { 0 <= below < id }
+  }
+
+  // No sheet hangs in the air.
+  claim every id, sheet in @sheets {
+    if sheet.is_up() { has_a_hold(@sheets, id) }
+  }
 
 pub fn Wall.new() -> Wall { Wall {} }
 
@@ -57,8 +101,69 @@ pub fn Wall.ink_at(self, spot: Spot) -> Char? {
   @sheets[id].placement.ink_at(spot)
 }
 
-pub fn Wall.paste(edit self, placement: Placement) {
-  require placement.fits()
+pub fn Wall.paste(edit self, placement: Placement, grip: Size) {
+  require placement.fits(), grip > 0
 
-  @sheets.push(Sheet { placement })
+  // The new sheet goes on top, and nothing happens to those that it hides.
+  claim @sheets.size == (old @sheets).size + 1 and @sheets[..@sheets.size - 1] == old @sheets
+  claim @sheets.last() is some(new) and new.placement == placement and new.grip == grip
+
+  // It's stuck to just what was showing where it went.
+  claim @sheets.last() is some(new)
+    and new.is_on_brick == placement.spots().any(spot => (old self).top_at(spot) is none)
+    and every id: Int {
+      new.stuck_to.has(id) == placement.spots().any(spot => (old self).top_at(spot) == id)
+    }
+
+  var is_on_brick = false, stuck_to = List<Int>()
+  spots = placement.spots()
+  for at, spot in spots {
+    invariant every below in stuck_to { 0 <= below < @sheets.size and @sheets[below].is_up() }
+    invariant is_on_brick == spots[..at].any(done => @top_at(done) is none)
+    invariant every id: Int {
+      stuck_to.has(id) == spots[..at].any(done => @top_at(done) == id)
+    }
+
+    if @top_at(spot) is some(below) { stuck_to.push_unique(below) } else { is_on_brick = true }
+  }
+
+  @sheets.push(Sheet { placement, is_on_brick, stuck_to, grip })
+}
+
+// Takes `losses[id]` from the grip of each sheet. A sheet falls when it has no grip left, or when
+// everything that it was stuck to has fallen.
+pub fn Wall.loosen(edit self, losses: [Size]) {
+  require losses.size == @sheets.size
+
+  // Only the grip ever changes, so a sheet that's uncovered is exactly as it was.
+  claim @sheets.size == (old @sheets).size
+  claim every id, sheet in old @sheets { @sheets[id] == Sheet { ..sheet, grip: @sheets[id].grip } }
+
+  // A sheet stays up if it has both some grip and a hold, and not otherwise.
+  claim every id, sheet in old @sheets {
+    @sheets[id].grip == if has_a_hold(@sheets, id) { max(sheet.grip - losses[id], 0) } else { 0 }
+  }
+
+  // Whatever is now on top shows the ink that it had before.
+  claim every spot: Spot {
+    every id, sheet in old @sheets {
+      if @is_topmost(id, spot) { @ink_at(spot) == sheet.placement.ink_at(spot) }
+    }
+  }
+
+  // A sheet is only stuck to earlier ones, so one pass from the bottom finds every fall.
+  for id in 0..@sheets.size {
+    is_held = @sheets[id].is_on_brick or @sheets[id].stuck_to.any(below => @sheets[below].is_up())
+    @sheets[id].grip = if is_held { max(@sheets[id].grip - losses[id], 0) } else { 0 }
+  }
+}
+
+// Pulls one sheet off the wall.
+pub fn Wall.tear_down(edit self, id: Int) {
+  require 0 <= id < @sheets.size
+  claim not @sheets[id].is_up()
+
+  var losses = List.filled(@sheets.size, Size(0))
+  losses[id] = @sheets[id].grip
+  @loosen(losses)
 }

@@ -1,4 +1,4 @@
-import ./samples { AnyPlacement, small }
+import ./samples { AnyPlacement, big, small, wall_of }
 
 test "a poster fits up to each edge, and no further" {
   expect small(:hobb, 0, 0).fits() and small(:hobb, 21, 6).fits()
@@ -6,20 +6,62 @@ test "a poster fits up to each edge, and no further" {
   expect not small(:hobb, 0, each(-1, 7)).fits()
 }
 
+fn Wall.standing(self) -> List<Bool> { @sheets.map(sheet => sheet.is_up()) }
+
+test "sheets that are stuck only to a fallen one fall too, however many there are" {
+  var wall = wall_of([big(:jumbo, 0, 0), small(:hobb, 1, 1), small(:molar, 2, 1)])
+  wall.tear_down(0)
+  expect wall.standing() == [false, false, false]
+}
+
+test "one column on the brick is enough to hold a sheet" {
+  var wall = wall_of([big(:jumbo, 0, 0), small(:hobb, 5, 1)])
+  wall.tear_down(0)
+  expect wall.standing() == [false, true]
+}
+
+test "a sheet that bridges two others falls with the second" {
+  var wall = wall_of([small(:jumbo, 0, 0), small(:comet, 15, 0), small(:hobb, 8, 0)])
+  wall.tear_down(0)
+  expect wall.standing() == [false, true, true]
+  wall.tear_down(1)
+  expect wall.standing() == [false, false, false]
+}
+
+test "a sheet doesn't take hold of what it never touched" {
+  var wall = wall_of([big(:jumbo, 0, 0), big(:comet, 0, 0), small(:hobb, 1, 1)])
+  wall.tear_down(1)
+  expect wall.standing() == [true, false, false]
+  expect wall.ink_at(Spot { column: 5, row: 2 }) == 'J'
+}
+
 // The model keeps a pile of paper at each spot, where the real wall keeps whole sheets.
 data Scrap { id: Int, ink: Char }
-data Model { piles: Map<Spot, List<Scrap>> = Map(), pasted: Int = 0 }
+data Model { piles: Map<Spot, List<Scrap>> = Map(), holds: List<Set<Int>> = [] }
+
+const brick = -1
 
 fn Model.paste(edit self, placement: Placement) {
+  var touched = Set<Int>()
   for row in 0..placement.poster.format.height {
     for column in 0..placement.poster.format.width {
       spot = Spot { column: placement.corner.column + column, row: placement.corner.row + row }
       edit pile = @piles.get_or_insert(spot, [])
-      pile.push(Scrap { id: @pasted, ink: placement.poster.ink_at(Spot { column, row }) })
+      touched.add(pile.last()?.id else brick)
+      pile.push(Scrap { id: @holds.size, ink: placement.poster.ink_at(Spot { column, row }) })
     }
   }
 
-  @pasted += 1
+  @holds.push(touched)
+}
+
+fn Model.drop(edit self, fallen: Int) {
+  for _, edit pile in @piles { pile.retain(scrap => scrap.id != fallen) }
+  for id in 0..@holds.size {
+    if not @holds[id].has(fallen) { continue }
+    _ = @holds[id].swap_remove(fallen)
+    if @holds[id].is_empty() { @drop(id) }
+  }
 }
 
 fn Model.expect_to_match(self, wall: Wall) {
@@ -31,11 +73,26 @@ fn Model.expect_to_match(self, wall: Wall) {
   }
 }
 
-test "a wall looks like a pile of paper at each spot" (choices: List<AnyPlacement>) {
+type Step = paste(AnyPlacement) | tear_down(u8)
+
+test "a wall looks like a pile of paper at each spot" (
+  base: List<AnyPlacement>,
+  steps: List<Step>,
+) {
   var wall = Wall(), model = Model {}
-  for choice in choices {
-    wall.paste(choice.placement())
-    model.paste(choice.placement())
+  for step in base.map(choice => Step.paste(choice)) + steps {
+    match step {
+      :paste(choice) => {
+        wall.paste(choice.placement(), 6)
+        model.paste(choice.placement())
+      }
+      :tear_down(pick) => {
+        if wall.sheets.is_empty() { continue }
+        id = Int(pick) % wall.sheets.size
+        wall.tear_down(id)
+        model.drop(id)
+      }
+    }
   }
 
   model.expect_to_match(wall)
