@@ -167,3 +167,10 @@ pub fn Wall.tear_down(edit self, id: Int) {
   losses[id] = @sheets[id].grip
   @loosen(losses)
 }
+
+pub fn Wall.layers_at(self, spot: Spot) -> Size { @sheets.count(sheet => sheet.is_at(spot)) }
+
+// The most layers at any spot of a placement, whether they're above it or below.
+pub fn Wall.thickness(self, placement: Placement) -> Size {
+  placement.spots().map(spot => @layers_at(spot)).max() else panic("a poster has spots")
+}

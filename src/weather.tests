@@ -1,0 +1,42 @@
+import ./samples { big, small, wall_of }
+
+fn grips(wall: Wall) -> List<Int> { wall.sheets.map(sheet => sheet.grip) }
+
+test "two layers outlast any rain" {
+  var wall = wall_of([big(:jumbo, 0, 0), small(:hobb, 1, 1)])
+  for _ in 0..30 { rain_on(edit wall, :downpour) }
+  expect grips(wall) == [6, 6]
+}
+
+test "rain loosens every sheet in a thick pile, and none beside it" {
+  var wall =
+    wall_of([big(:jumbo, 0, 0), small(:hobb, 1, 1), small(:molar, 2, 2), small(:astor, 20, 6)])
+  rain_on(edit wall, :dry)
+  expect grips(wall) == [6, 6, 6, 6]
+  rain_on(edit wall, :drizzle)
+  expect grips(wall) == [5, 5, 5, 6]
+  rain_on(edit wall, :downpour)
+  expect grips(wall) == [2, 2, 2, 6]
+  rain_on(edit wall, :downpour)
+  expect grips(wall) == [0, 0, 0, 6]
+}
+
+test "a thicker pile loosens faster, and strong paste is no help on a sheet that falls" {
+  var wall = Wall()
+  wall.paste(big(:comet, 0, 0), 20)
+  wall.paste(big(:jumbo, 0, 0), 6)
+  wall.paste(small(:hobb, 1, 1), 20)
+  wall.paste(small(:molar, 10, 1), 20)
+  rain_on(edit wall, :downpour)
+  expect grips(wall) == [14, 0, 0, 14]
+}
+
+test "each week has one downpour and two drizzles" (seed: Int) {
+  var rng = random.new(seed)
+  nights = roll_weather(edit rng, 29)
+  expect nights.size == 29
+  for week in nights[..28].chunks(7) {
+    expect week.count(night => night is :downpour) == 1
+    expect week.count(night => night is :drizzle) == 2
+  }
+}
