@@ -1,5 +1,6 @@
 // A wall, and the sheets that are layered on it.
-import ./poster { Poster, Spot }
+import ./clients { Client }
+import ./poster { Crew, Poster, Spot, Strip }
 
 pub const wall_width = 36
 pub const wall_height = 9
@@ -43,6 +44,16 @@ pub fn Placement.spots(self) -> List<Spot> {
 
 pub fn Placement.ink_at(self, spot: Spot) -> Char {
   @poster.ink_at(Spot { column: spot.column - @corner.column, row: spot.row - @corner.row })
+}
+
+fn Placement.on_wall(self, strip: Strip) -> Strip {
+  Strip { ..strip, row: @corner.row + strip.row, left: @corner.column + strip.left }
+}
+
+pub fn Placement.name_strip(self) -> Strip { @on_wall(@poster.name_strip()) }
+
+pub fn Placement.word_strips(self) -> List<Strip> {
+  @poster.word_strips().map(word => @on_wall(word))
 }
 
 // A sheet is stuck to whatever it touched when it was pasted: the brick, the sheets whose ids are
@@ -99,6 +110,30 @@ pub fn Wall.ink_at(self, spot: Spot) -> Char? {
 
   id = try @top_at(spot)
   @sheets[id].placement.ink_at(spot)
+}
+
+pub spec fn Wall.has_up(self, id: Int, crew: Crew, client: Client) -> Bool {
+  0 <= id < @sheets.size
+    and @sheets[id].is_up()
+    and @sheets[id].placement.poster.crew == crew
+    and @sheets[id].placement.poster.client == client
+}
+
+// The sheets still on the wall that a crew pasted for a client, whether or not they show.
+pub fn Wall.ids_of(self, crew: Crew, client: Client) -> List<Int> {
+  claim every id: Int { result.has(id) == @has_up(id, crew, client) }
+
+  var ids = List<Int>()
+  for id, sheet in @sheets {
+    invariant every other: Int {
+      ids.has(other) == (other < id and @has_up(other, crew, client))
+    }
+
+    poster = sheet.placement.poster
+    if sheet.is_up() and poster.crew == crew and poster.client == client { ids.push(id) }
+  }
+
+  ids
 }
 
 pub fn Wall.paste(edit self, placement: Placement, grip: Size) {

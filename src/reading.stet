@@ -1,0 +1,110 @@
+// What a passing crowd can read on a wall, and what that's worth.
+import ./clients { Client }
+import ./poster { Format, Spot, Strip }
+import ./town { Day, Site }
+import ./wall { Wall }
+
+// A name in this many rows at the top of a wall is above most people's heads.
+pub const high_rows = 3
+
+// In pence for a hundred people who read both the name and the whole message.
+pub type Rate = Int where 0 <= it <= 1000
+
+// How one poster did on one morning. `readers` is how many people read its name.
+pub data Reading { readers: Size, words_read: Size, words: Size }
+  where words_read <= words and words > 0
+
+// Whether the sheet is on the wall, with no other sheet over any spot of the strip.
+pub spec fn is_uncovered(wall: Wall, id: Int, strip: Strip) -> Bool {
+  every spot: Spot {
+    if spot.row == strip.row and strip.left <= spot.column < strip.left + strip.width {
+      wall.is_topmost(id, spot)
+    }
+  }
+}
+
+fn is_legible(wall: Wall, id: Int, strip: Strip) -> Bool {
+  claim result == is_uncovered(wall, id, strip)
+
+  for column in strip.left..strip.left + strip.width {
+    invariant is_uncovered(wall, id, Strip { ..strip, width: column - strip.left })
+
+    if wall.top_at(Spot { column, row: strip.row }) != id { return false }
+  }
+
+  true
+}
+
+pub fn is_name_legible(wall: Wall, id: Int) -> Bool {
+  is_legible(wall, id, wall.sheets[id].placement.name_strip())
+}
+
+table percent_who_stop(format: Format) -> Size {
+  :small => 30
+  :big   => 50
+}
+
+// How many people would read this sheet's name if nothing covered it.
+fn audience(wall: Wall, id: Int, site: Site, day: Day) -> Size {
+  claim 0 < result <= site.crowd(day)
+
+  placement = wall.sheets[id].placement
+  var people = site.crowd(day) * percent_who_stop(placement.poster.format) / 100
+  if placement.poster.client.trade == site.keen_on { people *= 2 }
+  if placement.name_strip().row < high_rows { people = people * 2 / 3 }
+  people
+}
+
+pub fn read_sheet(wall: Wall, id: Int, site: Site, day: Day) -> Reading {
+  // A name has readers just when all of it shows, and a word counts just when all of it does.
+  claim (result.readers > 0) == is_uncovered(wall, id, wall.sheets[id].placement.name_strip())
+  claim result.words_read
+    == wall.sheets[id].placement.word_strips().count(word => is_legible(wall, id, word))
+  claim result.words == wall.sheets[id].placement.word_strips().size
+  claim result.readers <= site.crowd(day)
+
+  words = wall.sheets[id].placement.word_strips()
+  Reading {
+    readers: if is_name_legible(wall, id) { audience(wall, id, site, day) } else { 0 },
+    words_read: words.count(word => is_legible(wall, id, word)),
+    words: words.size,
+  }
+}
+
+// The name is worth half of the rate, and the message's words share the other half.
+pub fn Reading.pay(self, rate: Rate) -> Size {
+  claim if @readers == 0 { result == 0 }
+  claim @readers * rate / 200 <= result <= @readers * rate / 100
+  claim if @words_read == 0 { result == @readers * rate / 200 }
+  claim if @words_read == @words { result == @readers * rate / 100 }
+
+  @readers * rate * (@words + @words_read) / (200 * @words)
+}
+
+// What one wall did for one contract on one morning.
+pub data Takings { site: Site, reading: Reading, pay: Size }
+
+// A crowd only counts once, so a wall pays for the best of the player's posters for a client. It's
+// none if the player has no poster for that client on the wall.
+pub fn takings(wall: Wall, site: Site, day: Day, client: Client, rate: Rate) -> Takings? {
+  // Any pay is for a poster of ours whose whole name shows.
+  claim if result is some(best) {
+    any id in 0..wall.sheets.size {
+      wall.has_up(id, :player, client)
+        and best.reading == read_sheet(wall, id, site, day)
+        and best.pay == best.reading.pay(rate)
+        and (best.pay == 0 or is_uncovered(wall, id, wall.sheets[id].placement.name_strip()))
+    }
+  }
+
+  // No poster of ours would have paid more.
+  claim every id in 0..wall.sheets.size {
+    if wall.has_up(id, :player, client) {
+      result is some(best) and best.pay >= read_sheet(wall, id, site, day).pay(rate)
+    }
+  }
+
+  id = try wall.ids_of(:player, client).max_by(id => read_sheet(wall, id, site, day).pay(rate))
+  reading = read_sheet(wall, id, site, day)
+  Takings { site, reading, pay: reading.pay(rate) }
+}
