@@ -1,5 +1,6 @@
 // The six walls, the calendar, and the crowds that pass.
 import ./clients { Trade }
+import ./wall { Wall }
 
 // The month begins on a Monday, and ends on the morning of polling day.
 pub const polling_day = 30
@@ -32,3 +33,9 @@ pub fn Site.crowd(self, day: Day) -> Size {
     else => @on_weekdays
   }
 }
+
+pub type Town { walls: List<Wall> } where walls.size == Site.all.size
+
+pub fn Town.new() -> Town { Town { walls: List.filled(Site.all.size, Wall()) } }
+
+pub fn Town.wall(self, site: Site) -> edit Wall { @walls[Int(site)] }
