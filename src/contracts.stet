@@ -1,0 +1,99 @@
+// The contracts on offer, and those that the player has accepted.
+import random
+import ./clients { Client, Trade }
+import ./reading { Rate }
+import ./town { Day, polling_day }
+
+// A contract pays each morning up to `last_day`. Then the player wins the `stake` if the name has
+// had the `promised` readers in all, and forfeits it if not.
+pub data Contract {
+  client: Client,
+  rate: Rate,
+  last_day: Day,
+  promised: Size,
+  stake: Size,
+  readers: Size = 0,
+}
+
+pub fn Contract.is_kept(self) -> Bool { @readers >= @promised }
+
+pub fn Contract.settlement(self) -> Int {
+  if @is_kept() { @stake } else { -@stake }
+}
+
+// The least that a trade asks and pays. An offer can be up to half as much again.
+data Terms { mornings: Int, rate: Int, daily_readers: Int }
+
+// Circuses pay well and soon leave, dentists are mean and patient, and candidates get desperate.
+fn terms_for(trade: Trade, day: Day) -> Terms {
+  match trade {
+    :candidate => Terms { mornings: 5, rate: 12 + day / 2, daily_readers: 700 }
+    :circus => Terms { mornings: 3, rate: 20, daily_readers: 700 }
+    :dentist => Terms { mornings: 7, rate: 12, daily_readers: 600 }
+    :bygone => panic("bygone campaigns make no offers")
+  }
+}
+
+fn roll_offer(edit rng: random.Rng, client: Client, day: Day) -> Contract {
+  terms = terms_for(client.trade, day)
+  mornings = min(rng.between(terms.mornings, terms.mornings * 3 / 2), polling_day - day)
+  rate = rng.between(terms.rate, terms.rate * 3 / 2)
+  daily_readers = rng.between(terms.daily_readers, terms.daily_readers * 3 / 2)
+  promised = (daily_readers * mornings).round_up(100)
+
+  // The stake is about half of what the promised readers would pay.
+  stake = (promised * rate / 200).round_up(50)
+  Contract { client, rate, last_day: day + mornings, promised, stake }
+}
+
+pub type NoDeal = no_offer(Client) | already_serving(Client)
+
+pub type Book { pub readonly offers: List<Contract> = [], pub readonly signed: List<Contract> = [] }
+
+pub fn Book.new() -> Book { Book {} }
+
+pub fn Book.contract_for(self, client: Client) -> Contract? {
+  @signed.first_where(contract => contract.client == client)
+}
+
+// Offers last for one day. Nobody makes one on the eve of the poll, or while they're under
+// contract.
+pub fn Book.renew_offers(edit self, edit rng: random.Rng, day: Day, count: Size) {
+  @offers.clear()
+  if day >= polling_day - 1 { return }
+
+  free = Client.all.filter(client => client.trade is not :bygone and @contract_for(client) is none)
+  for client in rng.sample(free, min(count, free.size)) {
+    @offers.push(roll_offer(edit rng, client, day))
+  }
+}
+
+// The candidate who would object to the player's working for this client.
+pub fn Book.objector_to(self, client: Client) -> Client? {
+  if client.trade is not :candidate { return none }
+  @signed.first_where(contract => contract.client.trade is :candidate)?.client
+}
+
+pub fn Book.accept(edit self, client: Client) -> Contract {
+  claim if fails { self == old self }
+
+  at = @offers.find_where(offer => offer.client == client) else fail NoDeal.no_offer(client)
+  if @objector_to(client) is some(objector) { fail NoDeal.already_serving(objector) }
+
+  contract = @offers.remove(at)
+  @signed.push(contract)
+  contract
+}
+
+pub fn Book.add_readers(edit self, client: Client, readers: Size) {
+  for edit contract in @signed {
+    if contract.client == client { contract.readers += readers }
+  }
+}
+
+// Removes the contracts whose last morning this is, and returns them.
+pub fn Book.close(edit self, day: Day) -> List<Contract> {
+  ended = @signed.filter(contract => contract.last_day <= day)
+  @signed.retain(contract => contract.last_day > day)
+  ended
+}
