@@ -39,6 +39,16 @@ pub fn is_name_legible(wall: Wall, id: Int) -> Bool {
   is_legible(wall, id, wall.sheets[id].placement.name_strip())
 }
 
+// The ids of the sheets whose names can be read.
+pub fn legible_ids(wall: Wall) -> List<Int> {
+  var ids = List<Int>()
+  for id, sheet in wall.sheets {
+    if sheet.is_up() and is_name_legible(wall, id) { ids.push(id) }
+  }
+
+  ids
+}
+
 table percent_who_stop(format: Format) -> Size {
   :small => 30
   :big   => 50

@@ -56,6 +56,24 @@ pub fn Placement.word_strips(self) -> List<Strip> {
   @poster.word_strips().map(word => @on_wall(word))
 }
 
+pub fn Placement.overlaps(self, strip: Strip) -> Bool {
+  @corner.row <= strip.row < @corner.row + @poster.format.height
+    and @corner.column < strip.left + strip.width
+    and strip.left < @corner.column + @poster.format.width
+}
+
+// Everywhere that a poster fits on a wall, in reading order.
+pub fn placements_of(poster: Poster) -> List<Placement> {
+  var placements = List<Placement>()
+  for row in 0..=wall_height - poster.format.height {
+    for column in 0..=wall_width - poster.format.width {
+      placements.push(Placement { poster, corner: Spot { column, row } })
+    }
+  }
+
+  placements
+}
+
 // A sheet is stuck to whatever it touched when it was pasted: the brick, the sheets whose ids are
 // in `stuck_to`, or both. `grip` is the strength that its paste has left, and is 0 once it has
 // fallen.

@@ -1,0 +1,100 @@
+// The other crews, each with its own habits, and what earlier years left on the walls.
+import random
+import ./clients { Client }
+import ./poster { Crew, Format, Poster }
+import ./reading { high_rows, legible_ids }
+import ./town { Day, Site, Town }
+import ./wall { Placement, Wall, placements_of }
+
+const paying_clients: List<Client> = Client.all.filter(client => client.trade is not :bygone)
+const bygone_clients: List<Client> = Client.all.filter(client => client.trade is :bygone)
+
+fn pick<T: Copy>(edit rng: random.Rng, choices: [T]) -> T {
+  rng.choice(choices) else panic("there's always something to pick")
+}
+
+fn roll_format(edit rng: random.Rng) -> Format {
+  if rng.below(4) == 0 { :big } else { :small }
+}
+
+fn roll_poster(edit rng: random.Rng, crew: Crew) -> Poster {
+  Poster { client: pick(edit rng, paying_clients), format: roll_format(edit rng), crew }
+}
+
+fn paste_one_of(edit rng: random.Rng, edit wall: Wall, choices: [Placement]) {
+  wall.paste(pick(edit rng, choices), rng.between(4, 10))
+}
+
+pub fn old_town(edit rng: random.Rng) -> Town {
+  var town = Town()
+  for site in Site.all {
+    for client in rng.sample(bygone_clients, 3) {
+      poster = Poster { client, format: roll_format(edit rng), crew: :bygone }
+      town.wall(site).paste(pick(edit rng, placements_of(poster)), rng.between(10, 30))
+    }
+  }
+
+  town
+}
+
+// Grubb follows the crowds and covers anything, but has no ladder for the high rows.
+fn grubb_pastes(edit rng: random.Rng, edit town: Town, day: Day) {
+  at = rng.weighted(Site.all.map(site => F64(site.crowd(day)))) else panic("every wall has a crowd")
+  choices = placements_of(roll_poster(edit rng, :grubb)).filter(low => low.corner.row >= high_rows)
+  paste_one_of(edit rng, edit town.wall(Site.all[at]), choices)
+}
+
+// Miss Pym covers as few of this year's names as she can.
+fn pym_pastes(edit rng: random.Rng, edit wall: Wall) {
+  names = legible_ids(wall)
+    .map(id => wall.sheets[id].placement)
+    .filter(placement => placement.poster.crew is not :bygone)
+    .map(placement => placement.name_strip())
+  choices = placements_of(roll_poster(edit rng, :pym))
+  harms = choices.map(choice => names.count(name => choice.overlaps(name)))
+  least = harms.min() else panic("every poster fits somewhere")
+  kindest = choices.filter(choice => names.count(name => choice.overlaps(name)) == least)
+  paste_one_of(edit rng, edit wall, kindest)
+}
+
+// A night's ordinary work, for the crowds of `day`. Grubb takes on a hand every ten days.
+pub fn make_rounds(edit rng: random.Rng, edit town: Town, day: Day) {
+  for _ in 0..2 {
+    pym_pastes(edit rng, edit town.wall(pick(edit rng, Site.all)))
+  }
+
+  for _ in 0..2 + day / 10 { grubb_pastes(edit rng, edit town, day) }
+  for _ in 0..2 {
+    choices = placements_of(roll_poster(edit rng, :snipe))
+    paste_one_of(edit rng, edit town.wall(pick(edit rng, Site.all)), choices)
+  }
+}
+
+// How many of the Snipes' names could be read before the player's crew went out, and can't now.
+pub fn insults(before: Town, after: Town) -> Size {
+  Site.all.sum(site => {
+    still_legible = legible_ids(after.wall(site))
+    legible_ids(before.wall(site)).count(id => {
+      before.wall(site).sheets[id].placement.poster.crew is :snipe and not still_legible.has(id)
+    })
+  })
+}
+
+// The Snipes cover one of the names that the player is being paid for. Returns false if none shows.
+pub fn take_revenge(edit rng: random.Rng, edit town: Town, clients: [Client]) -> Bool {
+  var targets = List<(Site, Placement)>()
+  for site in Site.all {
+    for id in legible_ids(town.wall(site)) {
+      placement = town.wall(site).sheets[id].placement
+      if placement.poster.crew is :player and clients.has(placement.poster.client) {
+        targets.push((site, placement))
+      }
+    }
+  }
+
+  (site, target) = rng.choice(targets) else return false
+  poster = roll_poster(edit rng, :snipe)
+  choices = placements_of(poster).filter(choice => choice.overlaps(target.name_strip()))
+  paste_one_of(edit rng, edit town.wall(site), choices)
+  true
+}

@@ -1,0 +1,49 @@
+import ./reading { is_name_legible }
+import ./samples { AnyPlacement, small, wall_of }
+
+test "Grubb never touches the top three rows" (seed: Int, day: Day) {
+  var rng = random.new(seed), town = Town()
+  make_rounds(edit rng, edit town, day)
+  placements = Site.all.flat_map(site => town.wall(site).sheets.map(sheet => sheet.placement))
+  expect placements.size == 6 + day / 10
+  expect placements.all(placed => placed.poster.crew is not :grubb or placed.corner.row >= 3)
+}
+
+test "Miss Pym spares a name when there's room elsewhere" (seed: Int) {
+  var rng = random.new(seed), wall = wall_of([small(:hobb, 2, 3)])
+  pym_pastes(edit rng, edit wall)
+  expect wall.sheets.size == 2 and is_name_legible(wall, 0)
+}
+
+test "the Snipes are insulted by losing a name, and not by losing a message" {
+  var before = Town()
+  before.wall(:park) = wall_of([small(:hobb, 0, 0, :snipe), small(:astor, 20, 0, :grubb)])
+  for (placement, expected) in [
+    (small(:molar, 0, 0), 1),
+    (small(:molar, 0, 1), 0),
+    (small(:molar, 20, 0), 0),
+  ] {
+    var after = copy before
+    after.wall(:park).paste(placement, 6)
+    expect insults(before, after) == expected
+  }
+
+  var torn = copy before
+  torn.wall(:park).tear_down(0)
+  expect insults(before, torn) == 1
+}
+
+test "revenge covers a paying name, wherever it is" (seed: Int, choice: AnyPlacement, site: Site) {
+  var rng = random.new(seed), town = Town()
+  town.wall(site).paste(AnyPlacement { ..choice, crew: :player }.placement(), 6)
+  expect not take_revenge(edit rng, edit town, [])
+  expect take_revenge(edit rng, edit town, [choice.client])
+  expect not is_name_legible(town.wall(site), 0)
+  expect not take_revenge(edit rng, edit town, [choice.client])
+}
+
+test "every wall starts with old campaigns" (seed: Int) {
+  var rng = random.new(seed)
+  sheets = old_town(edit rng).wall(each(Site.all)).sheets
+  expect sheets.size == 3 and sheets.all(sheet => sheet.placement.poster.client.trade is :bygone)
+}
