@@ -1,0 +1,151 @@
+// The state of the business, the player's orders, and what happens in a night.
+import random
+import ./cart { Cart, Job, Paste }
+import ./clients { Client }
+import ./contracts { Book, Contract }
+import ./reading { Takings, takings }
+import ./rivals
+import ./town { Day, Site, Town, polling_day }
+import ./wall { Placement }
+import ./poster { Spot }
+import ./weather { Weather, rain_on, roll_weather }
+
+// All money is in pence.
+pub const opening_till = 2000
+pub const wages = 300
+
+// What one contract earned in a morning, on each wall where it has a poster.
+pub data Earnings { client: Client, walls: List<Takings> }
+
+pub fn Earnings.pay(self) -> Int { @walls.sum(wall => wall.pay) }
+
+pub fn Earnings.readers(self) -> Size { @walls.sum(wall => wall.reading.readers) }
+
+pub data Account { earnings: List<Earnings>, closed: List<Contract>, materials: Size, wages: Size }
+
+pub fn Account.balance(self) -> Int {
+  @earnings.sum(earned => earned.pay())
+    + @closed.sum(contract => contract.settlement())
+    - @materials
+    - @wages
+}
+
+pub data Morning { account: Account }
+
+pub type Ending = bankrupt | polling_day
+
+pub type Refusal = no_contract(Client) | off_the_wall(Placement) | bare_brick
+
+// The player's choices don't change the weather, since each of these has its own random numbers.
+type Chance = weather | old_campaigns | offers | rivals
+
+fn dice(seed: Int, chance: Chance, day: Day) -> random.Rng {
+  random.stream(seed, day * Chance.all.size + Int(chance))
+}
+
+pub type Game {
+  pub readonly seed: Int,
+  pub readonly day: Day,
+  pub readonly till: Int,
+  pub readonly town: Town,
+  pub readonly book: Book,
+  pub readonly cart: Cart,
+  nights: List<Weather>,
+}
+
+pub fn Game.new(seed: Int) -> Game {
+  var weather_dice = dice(seed, :weather, 1), town_dice = dice(seed, :old_campaigns, 1)
+  var offer_dice = dice(seed, :offers, 1), book = Book()
+  book.renew_offers(edit offer_dice, 1, 3)
+  Game {
+    seed,
+    day: 1,
+    till: opening_till,
+    town: rivals.old_town(edit town_dice),
+    book,
+    cart: Cart(),
+    nights: roll_weather(edit weather_dice, polling_day - 1),
+  }
+}
+
+pub fn Game.ending(self) -> Ending? {
+  if @till < 0 { :bankrupt } else if @day == polling_day { :polling_day } else { none }
+}
+
+// The weather of tonight and the two nights after, as far as the month goes.
+pub fn Game.forecast(self) -> List<Weather> { copy @nights[@day - 1..].first_items(3) }
+
+// The walls as the player's crew will leave them tonight, before anyone else comes by.
+pub fn Game.planned_town(self) -> Town {
+  var town = @town
+  @cart.do_jobs(edit town)
+  town
+}
+
+pub fn Game.accept(edit self, client: Client) -> Contract {
+  claim if fails { self == old self }
+
+  @book.accept(client)
+}
+
+pub fn Game.post(edit self, site: Site, placement: Placement, paste: Paste) {
+  require placement.poster.crew is :player
+  claim if fails { self == old self }
+
+  client = placement.poster.client
+  if @book.contract_for(client) is none { fail Refusal.no_contract(client) }
+  if not placement.fits() { fail Refusal.off_the_wall(placement) }
+  @cart.add(:post(site, placement, paste), @day, @till)
+}
+
+// Has the crew tear down the sheet that shows at a spot.
+pub fn Game.tear(edit self, site: Site, spot: Spot) {
+  claim if fails { self == old self }
+
+  id = @planned_town().wall(site).top_at(spot) else fail Refusal.bare_brick
+  @cart.add(:tear(site, id), @day, @till)
+}
+
+pub fn Game.undo(edit self) -> Job? { @cart.undo() }
+
+pub fn Game.clients(self) -> List<Client> { @book.signed.map(contract => contract.client) }
+
+pub fn earnings(town: Town, day: Day, contract: Contract) -> Earnings {
+  walls = Site.all.filter_map(site => {
+    takings(town.wall(site), site, day, contract.client, contract.rate)
+  })
+
+  Earnings { client: contract.client, walls }
+}
+
+// The player's crew goes out first, then the rivals, then the rain falls. The crowds come after.
+pub fn Game.pass_night(edit self) -> Morning {
+  require @ending() is none
+  claim @till == old @till + result.account.balance()
+  claim result.account.materials == (old @cart).price(old @day) and @cart.jobs.is_empty()
+
+  weather = @nights[@day - 1]
+  materials = @cart.price(@day)
+  dusk = @planned_town()
+  insults = rivals.insults(@town, dusk)
+  @cart = Cart()
+  @town = dusk
+  @day += 1
+
+  var rival_dice = dice(@seed, :rivals, @day)
+  rivals.make_rounds(edit rival_dice, edit @town, @day)
+  for _ in 0..insults {
+    _ = rivals.take_revenge(edit rival_dice, edit @town, @clients())
+  }
+
+  for site in Site.all { rain_on(edit @town.wall(site), weather) }
+
+  earned = @book.signed.map(contract => earnings(@town, @day, contract))
+  for contract in earned { @book.add_readers(contract.client, contract.readers()) }
+  account = Account { earnings: earned, closed: @book.close(@day), materials, wages }
+  @till += account.balance()
+
+  var offer_dice = dice(@seed, :offers, @day)
+  @book.renew_offers(edit offer_dice, @day, 2)
+  Morning { account }
+}

@@ -1,0 +1,87 @@
+import ./picture { wall_row }
+import ./samples { AnyPlacement, small }
+
+fn game_with_a_client(seed: Int) -> (Game, Contract) {
+  var game = Game(seed)
+  contract = game.accept(game.book.offers[0].client)
+  (game, contract)
+}
+
+test "orders need a contract, room on the wall and something to tear" {
+  var game = Game(1)
+  client = game.book.offers[0].client
+  expect game.post(:park, small(client, 0, 0), :plain) fails Refusal.no_contract(client)
+  _ = game.accept(client)
+  expect game.post(:park, small(client, 22, 0), :plain) fails Refusal.off_the_wall(_)
+  game.town = Town()
+  expect game.tear(:park, Spot { column: 0, row: 0 }) fails Refusal.bare_brick
+}
+
+test "an order that's taken back changes nothing" (seed: Int) {
+  (start, contract) = game_with_a_client(seed)
+  var game = copy start
+  game.post(:park, small(contract.client, 0, 0), :thick)
+  expect game.town == start.town and game.planned_town() != start.town
+  _ = game.undo()
+  expect game == start
+}
+
+test "an idle business pays wages until it's bankrupt" {
+  var game = Game(1)
+  while game.ending() is none { expect game.pass_night().account.balance() == -300 }
+  expect (game.ending(), game.day, game.till) == (some(Ending.bankrupt), 8, -100)
+}
+
+test "a contract pays through its last morning, and its posters earn nothing after" {
+  (start, contract) = game_with_a_client(1)
+  var game = copy start
+  game.till = 100_000
+  while game.day < contract.last_day {
+    game.post(:station, small(contract.client, 0, 0), :thick)
+    account = game.pass_night().account
+    expect account.earnings.map(earned => earned.client) == [contract.client]
+    expect account.closed.size == if game.day == contract.last_day { 1 } else { 0 }
+  }
+
+  expect game.pass_night().account.earnings.is_empty()
+}
+
+data Order { pick: u8, site: Site, place: AnyPlacement, paste: Paste, is_tear: Bool }
+
+fn Game.try_order(edit self, order: Order) {
+  if @book.offers.first() is some(offer) {
+    _ = @accept(offer.client) catch _ {}
+  }
+
+  clients = @clients()
+  if clients.is_empty() { return }
+
+  client = clients[Int(order.pick) % clients.size]
+  placement = AnyPlacement { ..order.place, client, crew: :player }.placement()
+  (if order.is_tear {
+    @tear(order.site, placement.corner)
+  } else {
+    @post(order.site, placement, order.paste)
+  }) catch _ {}  // The cart may be full.
+}
+
+// Looks for the name in the picture, as the player would.
+fn shows_name(game: Game, site: Site, client: Client) -> Bool {
+  List.filled_by(9, row => wall_row(game.town.wall(site), row)).any(row => {
+    row.map(ink => "{ink}").join("").replace(" ", "").contains(client.title)
+  })
+}
+
+test "whatever the orders, a morning only pays for names that show" (
+  seed: Int,
+  nights: [[Order; 4]; 6],
+) {
+  var game = Game(seed)
+  for orders in nights {
+    if game.ending() is not none { break }
+    for order in orders { game.try_order(order) }
+    for earned in game.pass_night().account.earnings {
+      expect earned.walls.all(wall => wall.pay == 0 or shows_name(game, wall.site, earned.client))
+    }
+  }
+}
