@@ -20,3 +20,6 @@ pub table Client | trade: Trade | title: Str | headline: Str    | message: Str {
   tiddles        | :bygone      | "Tiddles"  | "reward"         | "lost cat"
   comet          | :bygone      | "Comet"    | "repent by 1887" | "end is nigh"
 }
+
+pub const paying_clients: List<Client> = Client.all.filter(client => client.trade is not :bygone)
+pub const bygone_clients: List<Client> = Client.all.filter(client => client.trade is :bygone)

@@ -1,6 +1,6 @@
 // The contracts on offer, and those that the player has accepted.
 import random
-import ./clients { Client, Trade }
+import ./clients { Client, Trade, paying_clients }
 import ./reading { Rate }
 import ./town { Day, polling_day }
 
@@ -62,7 +62,7 @@ pub fn Book.renew_offers(edit self, edit rng: random.Rng, day: Day, count: Size)
   @offers.clear()
   if day >= polling_day - 1 { return }
 
-  free = Client.all.filter(client => client.trade is not :bygone and @contract_for(client) is none)
+  free = paying_clients.filter(client => @contract_for(client) is none)
   for client in rng.sample(free, min(count, free.size)) {
     @offers.push(roll_offer(edit rng, client, day))
   }

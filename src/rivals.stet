@@ -1,13 +1,10 @@
 // The other crews, each with its own habits, and what earlier years left on the walls.
 import random
-import ./clients { Client }
+import ./clients { Client, bygone_clients, paying_clients }
 import ./poster { Crew, Format, Poster }
 import ./reading { high_rows, legible_ids }
 import ./town { Day, Site, Town }
 import ./wall { Placement, Wall, placements_of }
-
-const paying_clients: List<Client> = Client.all.filter(client => client.trade is not :bygone)
-const bygone_clients: List<Client> = Client.all.filter(client => client.trade is :bygone)
 
 fn pick<T: Copy>(edit rng: random.Rng, choices: [T]) -> T {
   rng.choice(choices) else panic("there's always something to pick")
