@@ -1,7 +1,12 @@
 // Everyone whose name can be on a wall.
 
 // `bygone` is for the campaigns of earlier years, which nobody pays for.
-pub type Trade = candidate | circus | dentist | bygone
+pub table Trade | plural: Str {
+  candidate     | "candidates"
+  circus        | "circuses"
+  dentist       | "dentists"
+  bygone        | "old campaigns"
+}
 
 pub table Client | trade: Trade | title: Str | headline: Str    | message: Str {
   hobb           | :candidate   | "HOBB"     | "* VOTE *"       | "Clean Drains"

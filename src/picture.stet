@@ -1,5 +1,6 @@
 // Draws walls as text.
 import ./poster { Spot }
+import ./town { Day, Site, Town }
 import ./wall { Wall, wall_height, wall_width }
 
 // One row of a wall, with a character for each spot.
@@ -28,5 +29,33 @@ fn labeled_row(row: Int, spots: [Char]) -> Text {
 pub fn wall_picture(wall: Wall) -> List<Text> {
   var lines: List<Text> = [ruler()]
   for row in 0..wall_height { lines.push(labeled_row(row, wall_row(wall, row))) }
+  lines
+}
+
+pub fn side_by_side(left: [Text], right: [Text]) -> List<Text> {
+  require left.size == right.size
+
+  List.filled_by(left.size, at => {
+    left[at] + " ".repeat(wall_width + 5 - left[at].char_count()) + right[at]
+  })
+}
+
+// A wall under its name, and the crowd that will pass it on `day`.
+pub fn site_picture(town: Town, site: Site, day: Day) -> List<Text> {
+  var lines: List<Text> = [
+    "  {site.title.upper_ascii()}: {site.crowd(day).with_commas()} keen on {site.keen_on.plural}",
+  ]
+  lines.append(wall_picture(town.wall(site)))
+  lines
+}
+
+// All six walls, in two columns.
+pub fn town_picture(town: Town, day: Day) -> List<Text> {
+  var lines = List<Text>()
+  for pair in Site.all.chunks(2) {
+    lines.push("")
+    lines.append(side_by_side(site_picture(town, pair[0], day), site_picture(town, pair[1], day)))
+  }
+
   lines
 }

@@ -15,3 +15,9 @@ test "later sheets hide earlier ones" {
     "I ░░░░░░░░░░░░░░░░░░░░░'.............'",
   ]
 }
+
+test "the town shows six walls with their crowds, in 80 columns" {
+  lines = town_picture(Town(), 6)
+  expect lines.size == 3 * 12 and lines.all(line => line.char_count() < 80)
+  expect lines[1] == "  STATION: 500 keen on dentists            MARKET: 1,400 keen on candidates"
+}
