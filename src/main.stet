@@ -1,11 +1,32 @@
-// Paste and Paper: run a bill-posting business during election month.
-import ./picture { wall_picture }
-import ./poster { Poster, Spot }
-import ./wall { Placement, Wall }
+import cli
+import io
+import system
+import ./game { Game }
+import ./session
 
-fn main() {
-  var wall = Wall()
-  poster = Poster { client: :hobb, format: :big, crew: :player }
-  wall.paste(Placement { poster, corner: Spot { column: 8, row: 2 } }, 6)
-  for line in wall_picture(wall) { Console.print(line) }
+// Paste and Paper: run a bill-posting business during election month.
+data Options {
+  seed: Int?,  // play game number N again
+}
+
+Options is cli.Cli { seed as "--seed N" }
+
+fn print_lines(lines: [Text]) {
+  for line in lines { Console.print(line) }
+}
+
+fn main() -> u8 {
+  options = cli.read<Options>("paste-and-paper") catch e { return cli.report(e) }
+  var game = Game(options.seed else Random.below(1_000_000))
+  print_lines(session.opening(game))
+  loop {
+    typed = io.read_stdin_line(system.no_limit) catch e {
+      return io.report(1, "paste-and-paper: {e}")
+    }
+
+    line = typed else return 0
+    reply = session.answer(edit game, line.utf8_lossy())
+    print_lines(reply.lines)
+    if reply.is_last { return 0 }
+  }
 }

@@ -1,0 +1,165 @@
+// The conversation with the player: each line that's typed gets some lines in reply.
+import ./cart { Shortage }
+import ./clients { Client }
+import ./commands { Command, Mistake, Posting, Verb, parse_command }
+import ./contracts { NoDeal }
+import ./game { Ending, Game, Refusal, opening_till }
+import ./picture { row_letter, site_picture, town_picture }
+import ./poster { Poster }
+import ./reports { account_lines, book_lines, cart_line, forecast_line, money }
+import ./town { Day, Site, polling_day, weekday_name }
+import ./wall { Placement, wall_height, wall_width }
+
+pub data Reply { lines: List<Text>, is_last: Bool = false }
+
+fn heading(day: Day) -> List<Text> {
+  countdown = if day == polling_day {
+    "polling day"
+  } else {
+    "{(polling_day - day).with_noun("night", "nights")} to the poll"
+  }
+
+  ["", "=== Day {day}, {weekday_name(day)}: {countdown} ".pad_end(79, '=')]
+}
+
+// The crowds that matter for tonight's work are tomorrow's.
+fn crowd_day(game: Game) -> Day { min(game.day + 1, polling_day) }
+
+fn walls_lines(game: Game) -> List<Text> {
+  var lines: List<Text> = [""]
+  lines.push("The walls, with {weekday_name(crowd_day(game))}'s crowds:")
+  lines + town_picture(game.planned_town(), crowd_day(game))
+}
+
+fn agenda(game: Game) -> List<Text> {
+  book_lines(game.book) + ["", forecast_line(game), cart_line(game)]
+}
+
+pub fn opening(game: Game) -> List<Text> {
+  var lines: List<Text> = [
+    "PASTE AND PAPER (game {game.seed})",
+    "It's election month, and you have a cart, a crew and {money(game.till)}. Paste up your",
+    "clients' posters, and keep their names in sight until polling day.",
+  ]
+  lines += heading(game.day) + walls_lines(game) + [""] + agenda(game)
+  client = game.book.offers[0].client.name
+  lines.push(
+    "Try \"accept {client}\", \"post {client} market d1\" and \"go\", or ask for \"help\"."
+  )
+  lines
+}
+
+fn help_lines() -> List<Text> {
+  Verb.all.map(verb => "  {verb.usage.pad_end(38)}{verb.purpose}")
+    + ["A SPOT is a row and a column, such as d12. First letters will do: \"p h m d12\"."]
+}
+
+fn ending_lines(game: Game, ending: Ending) -> List<Text> {
+  match ending {
+    :bankrupt => ["The till is empty, and the bailiffs have taken the cart. You're bankrupt."]
+    :polling_day => ["You began with {money(opening_till)}, and end with {money(game.till)}."]
+  }
+}
+
+fn go(edit game: Game) -> Reply {
+  morning = game.pass_night()
+  lines =
+    heading(game.day) + walls_lines(game) + [""] + account_lines(morning.account, game.till) + [""]
+  ending = game.ending() else return Reply { lines: lines + agenda(game) }
+  Reply { lines: lines + ending_lines(game, ending), is_last: true }
+}
+
+// Shows a wall as the crew will leave it.
+fn preview(game: Game, site: Site) -> List<Text> {
+  site_picture(game.planned_town(), site, crowd_day(game)) + [cart_line(game)]
+}
+
+fn accept(edit game: Game, client: Client) -> List<Text> {
+  contract = game.accept(client)
+  promise = "{contract.promised.with_commas()} readers by day {contract.last_day}"
+  ["Signed. You've promised {client.title} {promise}."]
+}
+
+fn post(edit game: Game, posting: Posting) -> List<Text> {
+  poster = Poster { client: posting.client, format: posting.format, crew: :player }
+  game.post(posting.site, Placement { poster, corner: posting.corner }, posting.paste)
+  preview(game, posting.site)
+}
+
+fn obey(edit game: Game, command: Command) -> Reply {
+  lines: List<Text> = match command {
+    :accept(client) => accept(edit game, client)
+    :post(posting) => post(edit game, posting)
+    :tear(site, spot) => {
+      game.tear(site, spot)
+      preview(game, site)
+    }
+    :undo => if game.undo() is some(job) {
+      preview(game, job.site())
+    } else {
+      ["There's nothing to undo."]
+    }
+    :look => walls_lines(game)
+    :contracts => agenda(game)
+    :help => help_lines()
+    :go => return go(edit game)
+    :quit => return Reply {
+      lines: ["You hang up your brush, with {money(game.till)} in the till."],
+      is_last: true,
+    }
+  }
+
+  Reply { lines }
+}
+
+fn mistake_text(mistake: Mistake) -> Text {
+  match mistake {
+    :unknown_verb => "The crew looks blank. Try \"help\"."
+    :usage(verb) => "Say it like this: {verb.usage}"
+    :unknown_client => "There's no such client. \"contracts\" lists yours, and today's offers."
+    :unknown_wall => "The walls are {Site.all.map(site => site.name).join(", ")}."
+    :bad_spot => "A spot is a row from A to I and a column from 1 to 36, such as d12."
+  }
+}
+
+fn refusal_text(refusal: Refusal) -> Text {
+  match refusal {
+    :no_contract(client) => "You have no contract with {client.title}."
+    :bare_brick => "There's only brick there."
+    :off_the_wall(placement) => {
+      format = placement.poster.format
+      last = "{row_letter(wall_height - format.height)}{wall_width - format.width + 1}"
+      "That would hang off the wall. A {format.name} poster can start from A1 to {last}."
+    }
+  }
+}
+
+fn no_deal_text(no_deal: NoDeal) -> Text {
+  match no_deal {
+    :no_offer(client) => "There's no offer from {client.title} on the table."
+    :already_serving(client) => "One candidate at a time, and you're working for {client.title}."
+  }
+}
+
+table shortage_text(shortage: Shortage) -> Str {
+  :paper => "There isn't enough paper left on the cart for that."
+  :paste => "There isn't enough paste left on the cart for that."
+  :time  => "The crew only has time to tear down one sheet a night."
+  :money => "There isn't enough in the till to pay for that."
+}
+
+pub fn answer(edit game: Game, line: Str) -> Reply {
+  {
+    command = parse_command(line) else return Reply { lines: [] }
+    obey(edit game, command)
+  } catch failure {
+    text: Text = match failure {
+      Mistake(mistake) => mistake_text(mistake)
+      Refusal(refusal) => refusal_text(refusal)
+      NoDeal(no_deal) => no_deal_text(no_deal)
+      Shortage(shortage) => shortage_text(shortage)
+    }
+
+    Reply { lines: [text] }
+  }
+}

@@ -1,0 +1,56 @@
+// Returns the reply to the last of the lines.
+fn reply_to(edit game: Game, lines: [Str]) -> Text {
+  var text = ""
+  for line in lines { text = answer(edit game, line).lines.join("\n") }
+  text
+}
+
+test "the opening's suggestion works" (seed: Int) {
+  var game = Game(seed)
+  suggestion = (opening(game).last() else panic("no opening")).split('"').list()
+  expect reply_to(edit game, [suggestion[1]]).starts_with("Signed.")
+  expect reply_to(edit game, [suggestion[3]]).contains("\nD ╔═")
+  expect reply_to(edit game, [suggestion[5]]).contains("=== Day 2, Tuesday: 28 nights to the poll")
+}
+
+test "a post shows the wall and what's left on the cart, and undo puts it back" {
+  var game = Game(1)
+  client = game.accept(game.book.offers[0].client).client.name
+  posted = reply_to(edit game, ["post {client} park a1 big thick"])
+  expect posted.contains("\nA ╔═════════════════╗")
+  expect posted.ends_with("Left: 3 rolls of paper, 3 pots of paste. Spending £1.40 of £20.00.")
+
+  undone = reply_to(edit game, ["undo"])
+  expect not undone.contains("╔")
+  expect undone.ends_with("Left: 5 rolls of paper, 7 pots of paste. Spending £0.00 of £20.00.")
+  expect reply_to(edit game, ["undo"]) == "There's nothing to undo."
+}
+
+test "a refusal says why, and changes nothing" {
+  var game = Game(1)
+  client = game.accept(game.book.offers[0].client).client
+  _ = reply_to(edit game, [
+    "p {client.name} park a1 big thick",
+    "p {client.name} park a1 big",
+    "tear park a1",
+  ])
+  other = game.book.offers[0].client
+  before = game
+  cases: List<(Text, Text)> = [
+    ("dance", "The crew looks blank. Try \"help\"."),
+    ("accept {client.name}", "There's no offer from {client.title} on the table."),
+    ("post {other.name} park a1", "You have no contract with {other.title}."),
+    (
+      "post {client.name} park f1 big",
+      "That would hang off the wall. A big poster can start from A1 to E18.",
+    ),
+    ("post {client.name} park a1 big", "There isn't enough paper left on the cart for that."),
+    ("post {client.name} park a1 thick", "There isn't enough paste left on the cart for that."),
+    ("tear park a1", "The crew only has time to tear down one sheet a night."),
+    ("", ""),
+  ]
+  for (line, expected) in cases {
+    expect reply_to(edit game, [line]) == expected
+    expect game == before
+  }
+}
