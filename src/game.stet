@@ -3,6 +3,7 @@ import random
 import ./cart { Cart, Job, Paste }
 import ./clients { Client }
 import ./contracts { Book, Contract }
+import ./news { News, gather_news }
 import ./reading { Takings, takings }
 import ./rivals
 import ./town { Day, Site, Town, polling_day }
@@ -30,7 +31,7 @@ pub fn Account.balance(self) -> Int {
     - @wages
 }
 
-pub data Morning { account: Account }
+pub data Morning { news: News, account: Account }
 
 pub type Ending = bankrupt | polling_day
 
@@ -134,11 +135,13 @@ pub fn Game.pass_night(edit self) -> Morning {
 
   var rival_dice = dice(@seed, :rivals, @day)
   rivals.make_rounds(edit rival_dice, edit @town, @day)
-  for _ in 0..insults {
-    _ = rivals.take_revenge(edit rival_dice, edit @town, @clients())
+  var revenges = 0
+  while revenges < insults and rivals.take_revenge(edit rival_dice, edit @town, @clients()) {
+    revenges += 1
   }
 
   for site in Site.all { rain_on(edit @town.wall(site), weather) }
+  news = gather_news(dusk, @town, @clients(), weather, revenges)
 
   earned = @book.signed.map(contract => earnings(@town, @day, contract))
   for contract in earned { @book.add_readers(contract.client, contract.readers()) }
@@ -147,5 +150,5 @@ pub fn Game.pass_night(edit self) -> Morning {
 
   var offer_dice = dice(@seed, :offers, @day)
   @book.renew_offers(edit offer_dice, @day, 2)
-  Morning { account }
+  Morning { news, account }
 }

@@ -85,3 +85,14 @@ test "whatever the orders, a morning only pays for names that show" (
     }
   }
 }
+
+test "covering a name of the Snipes' is paid back the same night" {
+  (start, contract) = game_with_a_client(1)
+  var game = copy start
+  game.town = Town()
+  game.town.wall(:park).paste(small(:hobb, 0, 0, :snipe), 6)
+  (column, revenges) = each((0, 1), (21, 0))
+  game.post(:park, small(contract.client, column, 0), :plain)
+  game.post(:chapel, small(contract.client, 0, 0), :plain)
+  expect game.pass_night().news.revenges == revenges
+}

@@ -3,12 +3,12 @@ import ./clients { Client }
 
 // Each crew has its own frame, so that the player can tell whose sheet is whose. A frame's
 // characters are the four corners, the top and bottom edges, and the sides.
-pub table Crew | frame: Str {
-  player       | "╔╗╚╝═║"
-  grubb        | "┌┐└┘─│"
-  pym          | "╭╮╰╯╌╎"
-  snipe        | "┏┓┗┛━┃"
-  bygone       | "..''.:"
+pub table Crew | title: Str    | frame: Str {
+  player       | "Your crew"   | "╔╗╚╝═║"
+  grubb        | "Grubb"       | "┌┐└┘─│"
+  pym          | "Miss Pym"    | "╭╮╰╯╌╎"
+  snipe        | "The Snipes"  | "┏┓┗┛━┃"
+  bygone       | "An old crew" | "..''.:"
 }
 
 pub table Format | width: Int | height: Int | name_row: Int | message_row: Int {

@@ -4,6 +4,7 @@ import ./clients { Client }
 import ./commands { Command, Mistake, Posting, Verb, parse_command }
 import ./contracts { NoDeal }
 import ./game { Ending, Game, Refusal, opening_till }
+import ./news { news_lines }
 import ./picture { row_letter, site_picture, town_picture }
 import ./poster { Poster }
 import ./reports { account_lines, book_lines, cart_line, forecast_line, money }
@@ -11,6 +12,8 @@ import ./town { Day, Site, polling_day, weekday_name }
 import ./wall { Placement, wall_height, wall_width }
 
 pub data Reply { lines: List<Text>, is_last: Bool = false }
+
+fn paragraphs(parts: [List<Text>]) -> List<Text> { parts.join([""]) }
 
 fn heading(day: Day) -> List<Text> {
   countdown = if day == polling_day {
@@ -26,8 +29,7 @@ fn heading(day: Day) -> List<Text> {
 fn crowd_day(game: Game) -> Day { min(game.day + 1, polling_day) }
 
 fn walls_lines(game: Game) -> List<Text> {
-  var lines: List<Text> = [""]
-  lines.push("The walls, with {weekday_name(crowd_day(game))}'s crowds:")
+  lines: List<Text> = ["The walls, with {weekday_name(crowd_day(game))}'s crowds:"]
   lines + town_picture(game.planned_town(), crowd_day(game))
 }
 
@@ -41,7 +43,7 @@ pub fn opening(game: Game) -> List<Text> {
     "It's election month, and you have a cart, a crew and {money(game.till)}. Paste up your",
     "clients' posters, and keep their names in sight until polling day.",
   ]
-  lines += heading(game.day) + walls_lines(game) + [""] + agenda(game)
+  lines += paragraphs([heading(game.day), walls_lines(game), agenda(game)])
   client = game.book.offers[0].client.name
   lines.push(
     "Try \"accept {client}\", \"post {client} market d1\" and \"go\", or ask for \"help\"."
@@ -63,10 +65,14 @@ fn ending_lines(game: Game, ending: Ending) -> List<Text> {
 
 fn go(edit game: Game) -> Reply {
   morning = game.pass_night()
-  lines =
-    heading(game.day) + walls_lines(game) + [""] + account_lines(morning.account, game.till) + [""]
-  ending = game.ending() else return Reply { lines: lines + agenda(game) }
-  Reply { lines: lines + ending_lines(game, ending), is_last: true }
+  lines = paragraphs([
+    heading(game.day),
+    walls_lines(game),
+    news_lines(morning.news),
+    account_lines(morning.account, game.till),
+  ])
+  ending = game.ending() else return Reply { lines: paragraphs([lines, agenda(game)]) }
+  Reply { lines: paragraphs([lines, ending_lines(game, ending)]), is_last: true }
 }
 
 // Shows a wall as the crew will leave it.
