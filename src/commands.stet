@@ -12,10 +12,11 @@ pub type Command =
   | post(Posting)
   | tear(Site, Spot)
   | undo
-  | look
+  | look(Site?)
   | contracts
   | go
   | help
+  | rules
   | quit
 
 pub table Verb | usage: Str                            | purpose: Str {
@@ -23,9 +24,10 @@ pub table Verb | usage: Str                            | purpose: Str {
   post         | "post CLIENT WALL SPOT [big] [thick]" | "paste a poster, top left at SPOT"
   tear         | "tear WALL SPOT"                      | "pull down a sheet, once a night"
   undo         | "undo"                                | "take back the last post or tear"
-  look         | "look"                                | "see the walls"
+  look         | "look [WALL]"                         | "see the walls, or one and its layers"
   contracts    | "contracts"                           | "see your contracts and the offers"
   go           | "go"                                  | "send the crew out, and go to bed"
+  rules        | "rules"                               | "learn about pay, rain and rivals"
   help         | "help"                                | "see this list"
   quit         | "quit"                                | "give up the business"
 }
@@ -83,9 +85,11 @@ pub fn parse_command(line: Str) -> Command? {
     (:post, [client, site, ..]) => :post(parse_posting(client, site, words[3..]))
     (:tear, [site, spot]) => :tear(parse_site(site), parse_spot(spot))
     (:undo, []) => :undo
-    (:look, []) => :look
+    (:look, []) => :look(none)
+    (:look, [site]) => :look(parse_site(site))
     (:contracts, []) => :contracts
     (:go, []) => :go
+    (:rules, []) => :rules
     (:help, []) => :help
 
     // A slip of one key mustn't end the game.

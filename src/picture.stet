@@ -11,16 +11,18 @@ pub fn wall_row(wall: Wall, row: Int) -> List<Char> {
   List.filled_by(wall_width, column => wall.ink_at(Spot { column, row }) else '░')
 }
 
-pub fn row_letter(row: Int) -> Char { Char(u8(Int('A') + row)) }
+fn row_letter(row: Int) -> Char { Char(u8(Int('A') + row)) }
+
+pub fn spot_name(spot: Spot) -> Text { "{row_letter(spot.row)}{spot.column + 1}" }
 
 // Each number begins over its column.
-fn ruler() -> Text {
+pub fn ruler() -> Text {
   var line = "  1   "
   for column in 5..wall_width by 5 { line.add("{column}".pad_end(5)) }
   line.trim_end()
 }
 
-fn labeled_row(row: Int, spots: [Char]) -> Text {
+pub fn labeled_row(row: Int, spots: [Char]) -> Text {
   var line = "{row_letter(row)} "
   for shown in spots { line.push_char(shown) }
   line

@@ -5,11 +5,14 @@ import ./commands { Command, Mistake, Posting, Verb, parse_command }
 import ./contracts { NoDeal }
 import ./game { Ending, Game, Refusal, opening_till }
 import ./news { news_lines }
-import ./picture { row_letter, site_picture, town_picture }
-import ./poster { Poster }
+import ./picture { site_picture, spot_name, town_picture }
+import ./poster { Poster, Spot }
 import ./reports { account_lines, book_lines, cart_line, forecast_line, money }
+import ./survey { survey_lines }
 import ./town { Day, Site, polling_day, weekday_name }
 import ./wall { Placement, wall_height, wall_width }
+
+const rules_text: Str = embed "rules.txt"
 
 pub data Reply { lines: List<Text>, is_last: Bool = false }
 
@@ -105,8 +108,10 @@ fn obey(edit game: Game, command: Command) -> Reply {
     } else {
       ["There's nothing to undo."]
     }
-    :look => walls_lines(game)
+    :look(none) => walls_lines(game)
+    :look(some(site)) => survey_lines(game.planned_town(), site, crowd_day(game))
     :contracts => agenda(game)
+    :rules => rules_text.lines().map(line => "{line}")
     :help => help_lines()
     :go => return go(edit game)
     :quit => return Reply {
@@ -134,7 +139,7 @@ fn refusal_text(refusal: Refusal) -> Text {
     :bare_brick => "There's only brick there."
     :off_the_wall(placement) => {
       format = placement.poster.format
-      last = "{row_letter(wall_height - format.height)}{wall_width - format.width + 1}"
+      last = spot_name(Spot { column: wall_width - format.width, row: wall_height - format.height })
       "That would hang off the wall. A {format.name} poster can start from A1 to {last}."
     }
   }

@@ -54,3 +54,17 @@ test "a refusal says why, and changes nothing" {
     expect game == before
   }
 }
+
+test "looking and reading are free, and fit in 80 columns" {
+  var game = Game(1)
+  (line, expected) = each(
+    ("look", "CHAPEL: 300"),
+    ("look park", "Layers of paper"),
+    ("contracts", "OFFERS"),
+    ("rules", "Miss Pym"),
+    ("help", "tear WALL SPOT"),
+  )
+  reply = reply_to(edit game, [line])
+  expect reply.contains(expected) and reply.lines().all(shown => shown.char_count() < 80)
+  expect game == Game(1)
+}
