@@ -5,7 +5,8 @@ import ./poster { Format, Spot }
 import ./town { Site }
 import ./wall { wall_height, wall_width }
 
-pub data Posting { client: Client, site: Site, corner: Spot, format: Format, paste: Paste }
+// With no corner, the foreman chooses one.
+pub data Posting { client: Client, site: Site, corner: Spot?, format: Format, paste: Paste }
 
 pub type Command =
   | accept(Client)
@@ -19,17 +20,17 @@ pub type Command =
   | rules
   | quit
 
-pub table Verb | usage: Str                            | purpose: Str {
-  accept       | "accept CLIENT"                       | "sign one of today's offers"
-  post         | "post CLIENT WALL SPOT [big] [thick]" | "paste a poster, top left at SPOT"
-  tear         | "tear WALL SPOT"                      | "pull down a sheet, once a night"
-  undo         | "undo"                                | "take back the last post or tear"
-  look         | "look [WALL]"                         | "see the walls, or one and its layers"
-  contracts    | "contracts"                           | "see your contracts and the offers"
-  go           | "go"                                  | "send the crew out, and go to bed"
-  rules        | "rules"                               | "learn about pay, rain and rivals"
-  help         | "help"                                | "see this list"
-  quit         | "quit"                                | "give up the business"
+pub table Verb | usage: Str                              | purpose: Str {
+  accept       | "accept CLIENT"                         | "sign one of today's offers"
+  post         | "post CLIENT WALL [SPOT] [big] [thick]" | "paste a poster, top left at SPOT"
+  tear         | "tear WALL SPOT"                        | "pull down a sheet, once a night"
+  undo         | "undo"                                  | "take back the last post or tear"
+  look         | "look [WALL]"                           | "see the walls, or one and its layers"
+  contracts    | "contracts"                             | "see your contracts and the offers"
+  go           | "go"                                    | "send the crew out, and go to bed"
+  rules        | "rules"                                 | "learn about pay, rain and rivals"
+  help         | "help"                                  | "see this list"
+  quit         | "quit"                                  | "give up the business"
 }
 
 pub type Mistake = unknown_verb | usage(Verb) | unknown_client | unknown_wall | bad_spot
@@ -71,7 +72,7 @@ fn parse_posting(client_word: Str, site_word: Str, details: [Str]) -> Posting {
     }
   }
 
-  Posting { client, site, corner: corner else fail Mistake.usage(:post), format, paste }
+  Posting { client, site, corner, format, paste }
 }
 
 // Returns none for a blank line.

@@ -3,12 +3,13 @@ import random
 import ./cart { Cart, Job, Paste }
 import ./clients { Client }
 import ./contracts { Book, Contract }
+import ./election { Election }
 import ./news { News, gather_news }
+import ./poster { Spot }
 import ./reading { Takings, takings }
 import ./rivals
 import ./town { Day, Site, Town, polling_day }
 import ./wall { Placement }
-import ./poster { Spot }
 import ./weather { Weather, rain_on, roll_weather }
 
 // All money is in pence.
@@ -22,11 +23,18 @@ pub fn Earnings.pay(self) -> Int { @walls.sum(wall => wall.pay) }
 
 pub fn Earnings.readers(self) -> Size { @walls.sum(wall => wall.reading.readers) }
 
-pub data Account { earnings: List<Earnings>, closed: List<Contract>, materials: Size, wages: Size }
+pub data Account {
+  earnings: List<Earnings>,
+  closed: List<Contract>,
+  gratuity: Size,
+  materials: Size,
+  wages: Size,
+}
 
 pub fn Account.balance(self) -> Int {
   @earnings.sum(earned => earned.pay())
     + @closed.sum(contract => contract.settlement())
+    + @gratuity
     - @materials
     - @wages
 }
@@ -51,6 +59,7 @@ pub type Game {
   pub readonly town: Town,
   pub readonly book: Book,
   pub readonly cart: Cart,
+  pub readonly election: Election,
   nights: List<Weather>,
 }
 
@@ -65,6 +74,7 @@ pub fn Game.new(seed: Int) -> Game {
     town: rivals.old_town(edit town_dice),
     book,
     cart: Cart(),
+    election: Election(),
     nights: roll_weather(edit weather_dice, polling_day - 1),
   }
 }
@@ -144,8 +154,14 @@ pub fn Game.pass_night(edit self) -> Morning {
   news = gather_news(dusk, @town, @clients(), weather, revenges)
 
   earned = @book.signed.map(contract => earnings(@town, @day, contract))
-  for contract in earned { @book.add_readers(contract.client, contract.readers()) }
-  account = Account { earnings: earned, closed: @book.close(@day), materials, wages }
+  for contract in earned {
+    @book.add_readers(contract.client, contract.readers())
+    @election.note_pay(contract.client, contract.pay())
+  }
+
+  @election.count_readers(@town, @day)
+  gratuity = if @day == polling_day { @election.gratuity() } else { 0 }
+  account = Account { earnings: earned, closed: @book.close(@day), gratuity, materials, wages }
   @till += account.balance()
 
   var offer_dice = dice(@seed, :offers, @day)

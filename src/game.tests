@@ -96,3 +96,15 @@ test "covering a name of the Snipes' is paid back the same night" {
   game.post(:chapel, small(contract.client, 0, 0), :plain)
   expect game.pass_night().news.revenges == revenges
 }
+
+test "the month ends on day 30, when the winner pays again" {
+  var game = Game(1)
+  game.till = 100_000
+  for standing in game.election.ranking() { game.election.note_pay(standing.candidate, 700) }
+  for _ in 1..29 {
+    expect game.pass_night().account.gratuity == 0 and game.ending() is none
+  }
+
+  expect game.pass_night().account.gratuity == 700
+  expect game.ending() == :polling_day and game.till == 100_000 - 29 * 300 + 700
+}

@@ -1,5 +1,6 @@
 // The account, the contracts and the other things that the player reads, as lines of text.
 import ./contracts { Book, Contract }
+import ./election { Election }
 import ./game { Account, Earnings, Game }
 import ./reading { Takings }
 import ./town { Site }
@@ -46,6 +47,10 @@ pub fn account_lines(account: Account, till: Int) -> List<Text> {
 
   for contract in account.closed {
     lines.push(account_line(settlement_label(contract), contract.settlement()))
+  }
+
+  if account.gratuity > 0 {
+    lines.push(account_line("With the new mayor's thanks", account.gratuity))
   }
 
   if account.materials > 0 {
@@ -110,4 +115,12 @@ pub fn cart_line(game: Game) -> Text {
 
 pub fn forecast_line(game: Game) -> Text {
   "Tonight: {game.forecast().map(weather => weather.name).join(", then ")}."
+}
+
+pub fn poll_line(election: Election) -> Text {
+  standings = election.ranking().map(standing => {
+    "{standing.candidate.title} {standing.readers.with_commas()}"
+  })
+
+  "Readers in the race for mayor: {standings.join(", ")}."
 }

@@ -18,6 +18,7 @@ test "the account shows each wall's pay, or why there was none" {
     closed: [
       Contract { client: :hobb, rate: 20, last_day: 6, promised: 4000, stake: 400, readers: 3999 },
     ],
+    gratuity: 0,
     materials: 110,
     wages: 300,
   }

@@ -13,6 +13,8 @@ CART   It holds 5 rolls of paper and 7 pots of paste a night. A small poster is
 RAIN   For each layer over two at a sheet's thickest spot, a drizzle takes 1
        from its grip and a downpour 3. With no grip it falls, and so do sheets
        that were stuck only to it. What they hid can be read, and earn, again.
+MAYOR  The candidate whose name was read most, on anyone's posters, wins on day
+       30, and pays you again all that you've earned from their posters.
 CREWS  ╔═╗ Yours goes out first. Then come the others, and then the rain.
        ┌─┐ Grubb follows the crowds, but has no ladder for rows A-C.
        ╭╌╮ Miss Pym covers as few names as she can.

@@ -3,11 +3,12 @@ import ./cart { Shortage }
 import ./clients { Client }
 import ./commands { Command, Mistake, Posting, Verb, parse_command }
 import ./contracts { NoDeal }
+import ./foreman { foremans_choice }
 import ./game { Ending, Game, Refusal, opening_till }
 import ./news { news_lines }
 import ./picture { site_picture, spot_name, town_picture }
 import ./poster { Poster, Spot }
-import ./reports { account_lines, book_lines, cart_line, forecast_line, money }
+import ./reports { account_lines, book_lines, cart_line, forecast_line, money, poll_line }
 import ./survey { survey_lines }
 import ./town { Day, Site, polling_day, weekday_name }
 import ./wall { Placement, wall_height, wall_width }
@@ -37,7 +38,7 @@ fn walls_lines(game: Game) -> List<Text> {
 }
 
 fn agenda(game: Game) -> List<Text> {
-  book_lines(game.book) + ["", forecast_line(game), cart_line(game)]
+  book_lines(game.book) + ["", poll_line(game.election), forecast_line(game), cart_line(game)]
 }
 
 pub fn opening(game: Game) -> List<Text> {
@@ -55,14 +56,20 @@ pub fn opening(game: Game) -> List<Text> {
 }
 
 fn help_lines() -> List<Text> {
-  Verb.all.map(verb => "  {verb.usage.pad_end(38)}{verb.purpose}")
-    + ["A SPOT is a row and a column, such as d12. First letters will do: \"p h m d12\"."]
+  Verb.all.map(verb => "  {verb.usage.pad_end(39)}{verb.purpose}") + [
+    "A SPOT is a row and a column, such as d12. Leave it out of a post, and the",
+    "foreman chooses. First letters will do, as in \"p h m d12\".",
+  ]
 }
 
 fn ending_lines(game: Game, ending: Ending) -> List<Text> {
   match ending {
     :bankrupt => ["The till is empty, and the bailiffs have taken the cart. You're bankrupt."]
-    :polling_day => ["You began with {money(opening_till)}, and end with {money(game.till)}."]
+    :polling_day => [
+      poll_line(game.election),
+      "{game.election.ranking()[0].candidate.title} is elected mayor.",
+      "You began with {money(opening_till)}, and end with {money(game.till)}.",
+    ]
   }
 }
 
@@ -91,7 +98,13 @@ fn accept(edit game: Game, client: Client) -> List<Text> {
 
 fn post(edit game: Game, posting: Posting) -> List<Text> {
   poster = Poster { client: posting.client, format: posting.format, crew: :player }
-  game.post(posting.site, Placement { poster, corner: posting.corner }, posting.paste)
+  placement = if posting.corner is some(corner) {
+    Placement { poster, corner }
+  } else {
+    foremans_choice(game.planned_town().wall(posting.site), poster, game.clients())
+  }
+
+  game.post(posting.site, placement, posting.paste)
   preview(game, posting.site)
 }
 

@@ -68,3 +68,10 @@ test "looking and reading are free, and fit in 80 columns" {
   expect reply.contains(expected) and reply.lines().all(shown => shown.char_count() < 80)
   expect game == Game(1)
 }
+
+test "the foreman allows for posters that are still on the cart" {
+  var game = Game(1)
+  client = game.accept(game.book.offers[0].client).client
+  shown = reply_to(edit game, ["post {client.name} park", "post {client.name} park"])
+  expect shown.count(client.title) == 2 and shown.count(client.message) == 2
+}
