@@ -27,9 +27,9 @@ data Terms { mornings: Int, rate: Int, daily_readers: Int }
 // Circuses pay well and soon leave, dentists are mean and patient, and candidates get desperate.
 fn terms_for(trade: Trade, day: Day) -> Terms {
   match trade {
-    :candidate => Terms { mornings: 5, rate: 12 + day / 2, daily_readers: 700 }
-    :circus => Terms { mornings: 3, rate: 20, daily_readers: 700 }
-    :dentist => Terms { mornings: 7, rate: 12, daily_readers: 600 }
+    :candidate => Terms { mornings: 5, rate: 26 + day, daily_readers: 450 }
+    :circus => Terms { mornings: 3, rate: 44, daily_readers: 450 }
+    :dentist => Terms { mornings: 7, rate: 28, daily_readers: 450 }
     :bygone => panic("bygone campaigns make no offers")
   }
 }

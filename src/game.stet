@@ -13,7 +13,7 @@ import ./wall { Placement }
 import ./weather { Weather, rain_on, roll_weather }
 
 // All money is in pence.
-pub const opening_till = 2000
+pub const opening_till = 3000
 pub const wages = 300
 
 // What one contract earned in a morning, on each wall where it has a poster.

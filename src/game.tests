@@ -29,7 +29,7 @@ test "an order that's taken back changes nothing" (seed: Int) {
 test "an idle business pays wages until it's bankrupt" {
   var game = Game(1)
   while game.ending() is none { expect game.pass_night().account.balance() == -300 }
-  expect (game.ending(), game.day, game.till) == (some(Ending.bankrupt), 8, -100)
+  expect (game.ending(), game.day, game.till) == (some(Ending.bankrupt), 12, -300)
 }
 
 test "a contract pays through its last morning, and its posters earn nothing after" {

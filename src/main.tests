@@ -6,7 +6,7 @@ fn with_tool(scene: fn()) { scenarios.run(main, autostart: false, scene) }
 test "the game ends at quit, at bankruptcy or at the end of the input" with scenarios {
   with_tool(() => {
     quit = run_command("--seed 1", input: "quit\ngo\n")
-    expect quit.exit_code == 0 and quit.stdout.ends_with("with £20.00 in the till.\n")
+    expect quit.exit_code == 0 and quit.stdout.ends_with("with £30.00 in the till.\n")
 
     idle = run_command("--seed 1", input: "go\n".repeat(20))
     expect idle.exit_code == 0 and idle.stdout.ends_with("You're bankrupt.\n")

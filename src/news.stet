@@ -38,8 +38,8 @@ fn change_to(dusk: Wall, dawn: Wall, id: Int, clients: [Client]) -> Change? {
   if poster.crew is :bygone and is_legible and not was_legible { return :resurfaced(poster.client) }
   if poster.crew is not :player or not clients.has(poster.client) { return none }
 
-  if not dawn.sheets[id].is_up() { return :fell(poster.client) }
   if was_legible == is_legible { return none }
+  if not dawn.sheets[id].is_up() { return :fell(poster.client) }
   if is_legible { :uncovered(poster.client) } else { :covered(poster.client, culprit(dawn, id)) }
 }
 

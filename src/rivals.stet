@@ -54,17 +54,16 @@ fn pym_pastes(edit rng: random.Rng, edit wall: Wall) {
   paste_one_of(edit rng, edit wall, kindest)
 }
 
-// A night's ordinary work, for the crowds of `day`. Grubb takes on a hand every ten days.
+// A night's ordinary work, for the crowds of `day`. Grubb takes on a hand halfway through.
 pub fn make_rounds(edit rng: random.Rng, edit town: Town, day: Day) {
   for _ in 0..2 {
     pym_pastes(edit rng, edit town.wall(pick(edit rng, Site.all)))
   }
 
-  for _ in 0..2 + day / 10 { grubb_pastes(edit rng, edit town, day) }
-  for _ in 0..2 {
-    choices = placements_of(roll_poster(edit rng, :snipe))
-    paste_one_of(edit rng, edit town.wall(pick(edit rng, Site.all)), choices)
-  }
+  for _ in 0..2 + day / 15 { grubb_pastes(edit rng, edit town, day) }
+
+  choices = placements_of(roll_poster(edit rng, :snipe))
+  paste_one_of(edit rng, edit town.wall(pick(edit rng, Site.all)), choices)
 }
 
 // How many of the Snipes' names could be read before the player's crew went out, and can't now.

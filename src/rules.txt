@@ -10,8 +10,8 @@ CART   It holds 5 rolls of paper and 7 pots of paste a night. A small poster is
        paste takes double the pots, and has a grip of 18 in place of 6. A pot
        is 15p. A roll is 40p, and 10p more each Sunday. Wages are £3 a night,
        and you're bankrupt if a morning leaves you in debt.
-RAIN   For each layer over two at a sheet's thickest spot, a drizzle takes 1
-       from its grip and a downpour 3. With no grip it falls, and so do sheets
+RAIN   For each layer under a sheet, at its thickest, a drizzle takes 1 from
+       its grip and a downpour 2. With no grip it falls, and so do the sheets
        that were stuck only to it. What they hid can be read, and earn, again.
 MAYOR  The candidate whose name was read most, on anyone's posters, wins on day
        30, and pays you again all that you've earned from their posters.

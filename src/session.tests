@@ -18,11 +18,11 @@ test "a post shows the wall and what's left on the cart, and undo puts it back" 
   client = game.accept(game.book.offers[0].client).client.name
   posted = reply_to(edit game, ["post {client} park a1 big thick"])
   expect posted.contains("\nA ╔═════════════════╗")
-  expect posted.ends_with("Left: 3 rolls of paper, 3 pots of paste. Spending £1.40 of £20.00.")
+  expect posted.ends_with("Left: 3 rolls of paper, 3 pots of paste. Spending £1.40 of £30.00.")
 
   undone = reply_to(edit game, ["undo"])
   expect not undone.contains("╔")
-  expect undone.ends_with("Left: 5 rolls of paper, 7 pots of paste. Spending £0.00 of £20.00.")
+  expect undone.ends_with("Left: 5 rolls of paper, 7 pots of paste. Spending £0.00 of £30.00.")
   expect reply_to(edit game, ["undo"]) == "There's nothing to undo."
 }
 

@@ -28,15 +28,15 @@ fn hold_text(wall: Wall, id: Int) -> Text {
   if sheet.is_on_brick { return "on brick" }
 
   grips = sheet.stuck_to.map(below => wall.sheets[below].grip)
-  "only on paper of grip {grips.max() else panic("a sheet that's up has a hold")}"
+  "on paper of grip {grips.max() else panic("a sheet that's up has a hold")}"
 }
 
 fn sheet_line(wall: Wall, id: Int) -> Text {
   sheet = wall.sheets[id]
   what = "{sheet.placement.poster.client.title} at {spot_name(sheet.placement.corner)}:"
   name = if is_name_legible(wall, id) { "name shows" } else { "name covered" }
-  layers = wall.thickness(sheet.placement).with_noun("layer", "layers")
-  "  {what.pad_end(17)}{name}, {layers}, grip {sheet.grip}, {hold_text(wall, id)}"
+  layers = wall.layers_under(id).with_noun("layer", "layers")
+  "  {what.pad_end(17)}{name}, over {layers}, grip {sheet.grip}, {hold_text(wall, id)}"
 }
 
 pub fn survey_lines(town: Town, site: Site, day: Day) -> List<Text> {

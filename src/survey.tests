@@ -9,8 +9,8 @@ test "a survey shows the layers, and the state of each of the player's posters" 
   expect lines[3]
     == "B :╔═══ HO╔═══ MOLAR ═══╗░░░░░░░░░░░░░   B 12222222333333332221111░░░░░░░░░░░░░"
   expect lines[11..] == [
-    "  HOBB at B2:      name covered, 3 layers, grip 5, only on paper of grip 4",
-    "  MOLAR at B9:     name shows, 3 layers, grip 6, on brick",
+    "  HOBB at B2:      name covered, over 1 layer, grip 5, on paper of grip 4",
+    "  MOLAR at B9:     name shows, over 2 layers, grip 6, on brick",
     "The crowd is 600 on weekdays, 1,400 on Saturdays and 100 on Sundays.",
   ]
 }

@@ -223,7 +223,15 @@ pub fn Wall.tear_down(edit self, id: Int) {
 
 pub fn Wall.layers_at(self, spot: Spot) -> Size { @sheets.count(sheet => sheet.is_at(spot)) }
 
-// The most layers at any spot of a placement, whether they're above it or below.
-pub fn Wall.thickness(self, placement: Placement) -> Size {
-  placement.spots().map(spot => @layers_at(spot)).max() else panic("a poster has spots")
+fn most_layers(sheets: [Sheet], placement: Placement) -> Size {
+  layers = placement.spots().map(spot => sheets.count(sheet => sheet.is_at(spot)))
+  layers.max() else panic("a poster has spots")
+}
+
+// The most layers of paper that a new sheet would have under any one spot.
+pub fn Wall.thickness(self, placement: Placement) -> Size { most_layers(@sheets, placement) }
+
+// The most layers of paper that a sheet has under any one spot.
+pub fn Wall.layers_under(self, id: Int) -> Size {
+  most_layers(@sheets[..id], @sheets[id].placement)
 }
