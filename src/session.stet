@@ -62,6 +62,15 @@ fn help_lines() -> List<Text> {
   ]
 }
 
+// Leaving every spot to the foreman makes about £200, and careful placing about £300.
+table reputation(till: Int) -> Str {
+  0..=4_999       => "You've kept the cart, and not much else."
+  5_000..=14_999  => "It's an honest living, if a sticky one."
+  15_000..=24_999 => "You can afford a second ladder, and your name on the cart."
+  25_000..=34_999 => "Grubb touches his cap to you in the street."
+  else            => "There's talk of you for mayor. You know just where the posters would go."
+}
+
 fn ending_lines(game: Game, ending: Ending) -> List<Text> {
   match ending {
     :bankrupt => ["The till is empty, and the bailiffs have taken the cart. You're bankrupt."]
@@ -69,6 +78,7 @@ fn ending_lines(game: Game, ending: Ending) -> List<Text> {
       poll_line(game.election),
       "{game.election.ranking()[0].candidate.title} is elected mayor.",
       "You began with {money(opening_till)}, and end with {money(game.till)}.",
+      reputation(game.till),
     ]
   }
 }
