@@ -75,6 +75,14 @@ pub fn Cart.add(edit self, job: Job, day: Day, till: Int) {
   claim @jobs == if succeeds { old @jobs + [job] } else { old @jobs }
   claim if succeeds { @price(day) <= till }
 
+  // A job is only refused if it really is too much.
+  claim if fails {
+    @jobs.sum(loaded => loaded.paper()) + job.paper() > 5
+      or @jobs.sum(loaded => loaded.paste()) + job.paste() > 7
+      or (job is :tear(_, _) and @jobs.any(loaded => loaded is :tear(_, _)))
+      or @price(day) + price_of(job, day) > till
+  }
+
   if @shortage(job, day, till) is some(shortage) { fail shortage }
   @jobs.push(job)
 }

@@ -6,7 +6,7 @@ import ./contracts { Book, Contract }
 import ./election { Election }
 import ./news { News, gather_news }
 import ./poster { Spot }
-import ./reading { Takings, takings }
+import ./reading { Takings, shows_players_name, takings }
 import ./rivals
 import ./town { Day, Site, Town, polling_day }
 import ./wall { Placement }
@@ -121,7 +121,15 @@ pub fn Game.undo(edit self) -> Job? { @cart.undo() }
 
 pub fn Game.clients(self) -> List<Client> { @book.signed.map(contract => contract.client) }
 
+pub spec fn is_earned(earned: Earnings, town: Town) -> Bool {
+  every paid in earned.walls {
+    paid.pay == 0 or shows_players_name(town.wall(paid.site), earned.client)
+  }
+}
+
 pub fn earnings(town: Town, day: Day, contract: Contract) -> Earnings {
+  claim is_earned(result, town)
+
   walls = Site.all.filter_map(site => {
     takings(town.wall(site), site, day, contract.client, contract.rate)
   })
@@ -134,6 +142,9 @@ pub fn Game.pass_night(edit self) -> Morning {
   require @ending() is none
   claim @till == old @till + result.account.balance()
   claim result.account.materials == (old @cart).price(old @day) and @cart.jobs.is_empty()
+
+  // A wall only pays if the name shows there as the player sees it in the morning.
+  claim every earned in result.account.earnings { is_earned(earned, @town) }
 
   weather = @nights[@day - 1]
   materials = @cart.price(@day)
@@ -153,15 +164,22 @@ pub fn Game.pass_night(edit self) -> Morning {
   for site in Site.all { rain_on(edit @town.wall(site), weather) }
   news = gather_news(dusk, @town, @clients(), weather, revenges)
 
-  earned = @book.signed.map(contract => earnings(@town, @day, contract))
-  for contract in earned {
-    @book.add_readers(contract.client, contract.readers())
-    @election.note_pay(contract.client, contract.pay())
+  all_earnings = @book.signed.map(contract => earnings(@town, @day, contract))
+  for earned in all_earnings {
+    @book.add_readers(earned.client, earned.readers())
+    @election.note_pay(earned.client, earned.pay())
   }
 
   @election.count_readers(@town, @day)
   gratuity = if @day == polling_day { @election.gratuity() } else { 0 }
-  account = Account { earnings: earned, closed: @book.close(@day), gratuity, materials, wages }
+  account = Account {
+    earnings: all_earnings,
+    closed: @book.close(@day),
+    gratuity,
+    materials,
+    wages,
+  }
+
   @till += account.balance()
 
   var offer_dice = dice(@seed, :offers, @day)

@@ -94,6 +94,13 @@ pub fn Reading.pay(self, rate: Rate) -> Size {
 // What one wall did for one contract on one morning.
 pub data Takings { site: Site, reading: Reading, pay: Size }
 
+pub spec fn shows_players_name(wall: Wall, client: Client) -> Bool {
+  any id in 0..wall.sheets.size {
+    wall.has_up(id, :player, client)
+      and is_uncovered(wall, id, wall.sheets[id].placement.name_strip())
+  }
+}
+
 // A crowd only counts once, so a wall pays for the best of the player's posters for a client. It's
 // none if the player has no poster for that client on the wall.
 pub fn takings(wall: Wall, site: Site, day: Day, client: Client, rate: Rate) -> Takings? {
@@ -105,6 +112,10 @@ pub fn takings(wall: Wall, site: Site, day: Day, client: Client, rate: Rate) -> 
         and best.pay == best.reading.pay(rate)
         and (best.pay == 0 or is_uncovered(wall, id, wall.sheets[id].placement.name_strip()))
     }
+  }
+
+  claim if result is some(best) {
+    best.site == site and (best.pay == 0 or shows_players_name(wall, client))
   }
 
   // No poster of ours would have paid more.
