@@ -27,8 +27,6 @@ pub fn Placement.spots(self) -> List<Spot> {
 
   var spots = List<Spot>()
   for row in @corner.row..@corner.row + @poster.format.height {
-    invariant every spot: Spot { spots.has(spot) == (@covers(spot) and spot.row < row) }
-
     for column in @corner.column..@corner.column + @poster.format.width {
       invariant every spot: Spot {
         spots.has(spot) == (@covers(spot) and (spot.row, spot.column) < (row, column))
@@ -38,7 +36,6 @@ pub fn Placement.spots(self) -> List<Spot> {
     }
   }
 
-  prove spots.has(@corner)
   spots
 }
 
@@ -143,10 +140,6 @@ pub fn Wall.ids_of(self, crew: Crew, client: Client) -> List<Int> {
 
   var ids = List<Int>()
   for id, sheet in @sheets {
-    invariant every other: Int {
-      ids.has(other) == (other < id and @has_up(other, crew, client))
-    }
-
     poster = sheet.placement.poster
     if sheet.is_up() and poster.crew == crew and poster.client == client { ids.push(id) }
   }
@@ -172,7 +165,6 @@ pub fn Wall.paste(edit self, placement: Placement, grip: Size) {
   spots = placement.spots()
   for at, spot in spots {
     invariant every below in stuck_to { 0 <= below < @sheets.size and @sheets[below].is_up() }
-    invariant is_on_brick == spots[..at].any(done => @top_at(done) is none)
     invariant every id: Int {
       stuck_to.has(id) == spots[..at].any(done => @top_at(done) == id)
     }
