@@ -4,6 +4,8 @@
 - When is a name "covered"? As soon as one of its letters is, even by a copy of the same poster.
 - What is a sheet "stuck to"? Whatever it touched when it was pasted: brick, other sheets or both. It
   never takes hold of what a later fall uncovers, so it falls with the last thing that it touched.
+- Does every visible poster pay? No. A wall's crowd pays each contract once, for the best poster
+  there, so that filling one wall with copies isn't the way to win.
 
 ## Rules that must always hold
 1. Each spot on a wall shows the topmost sheet that's still there, or else bare brick.
@@ -12,3 +14,22 @@
 4. A sheet that's stuck only to fallen sheets falls too. One that still has a hold stays up.
 5. My crew never uses more paper or paste than the cart holds, and a refused order costs me nothing.
 6. My till changes by exactly what the morning's account says.
+
+## Other rules
+The numbers, and most rules of play, are in src/rules.txt, which the game prints.
+- Offers last a day. There are three on day 1, two a day after that, and none on days 29 and 30.
+- A contract pays from the next morning through its last day, when its stake is settled.
+- If I sign a client again, my old posters for them earn again. Rivals' posters never earn for me.
+- Any reader of the name counts toward my promise, whether or not the message shows.
+- A poster's pay is rounded down to a penny.
+- The crowds shown above the walls are tomorrow's, since those are who will see tonight's work.
+- `look` and the reply to an order show the walls as my crew will leave them, before the rivals.
+- Paper and paste are paid for as they're used, must be covered by the till, and don't carry over.
+- Tearing is free, and takes down whatever was stuck only to that sheet.
+- Each week has four dry nights, two drizzles and a downpour. The forecast is never wrong.
+- Each night Miss Pym pastes two sheets, the Snipes one, and Grubb two, or three from day 15.
+- The foreman spares my paying names, then their messages, and prefers low rows and thin piles.
+- The news tells only of names that I'm paid for, and of old campaigns that come to light.
+- Hobb's old campaign doesn't count in the election. A tie goes to Hobb, and then to Quill.
+- A debt on polling day is still bankruptcy.
+- The game exits with 0 however it ends, including at the end of the input.
