@@ -36,7 +36,7 @@ a good month. Games aren't saved, but the same number and the same commands repl
 - A sheet is stuck to exactly what showed where it was pasted. When a wall is loosened, a sheet falls
   if it has no grip left or all that it was stuck to has fallen, and not otherwise.
 - A wall pays a contract in the morning only if one of your posters for that client has its whole
-  name showing there. A poster earns between half the rate, for the name alone, and all of it.
+  name showing there. Its readers earn you between half the rate, for the name alone, and all of it.
   That the name and words are printed where the pay rule looks for them is only tested.
 - A night's jobs never need more than 5 rolls, 7 pots or one tear. The cart refuses a job only for
   those limits or for want of money, and a refused order changes nothing.
