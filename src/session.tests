@@ -75,3 +75,27 @@ test "the foreman allows for posters that are still on the cart" {
   shown = reply_to(edit game, ["post {client.name} park", "post {client.name} park"])
   expect shown.count(client.title) == 2 and shown.count(client.message) == 2
 }
+
+test "a promise counts the most-read poster on a wall, which may not be the one that pays" {
+  (orders, pay, progress) = each(
+    // The small poster hides the big one's message, and earns more from fewer readers.
+    ("post molar station d1 big; post molar station g3", "£2.16 ", "900 of 5,500"),
+    // A poster in the high rows earns more than one whose message another client hides.
+    (
+      "post molar station e1; post yankle station f1; post molar station a22",
+      "£1.44 ",
+      "540 of 5,500",
+    ),
+    ("post molar station d1 big; post yankle station g3", "£1.80*", "900 of 5,500"),
+    // Both names show, but the wall counts once.
+    ("post molar station d1 big; post molar station d22", "£3.00*", "900 of 5,500"),
+    // The small poster hides the big one's name.
+    ("post molar station d1 big; post molar station f3", "£1.80*", "540 of 5,500"),
+  )
+  var game = Game(2)
+  _ = reply_to(edit game, ["accept molar"])
+  if orders.contains("yankle") { _ = reply_to(edit game, ["accept yankle"]) }
+  morning = reply_to(edit game, orders.split_text("; ").list() + ["go"])
+  expect morning.contains("\n  MOLAR          {pay}")
+  expect morning.contains("\n  MOLAR, dentist                    40p   day 11        {progress}")
+}
