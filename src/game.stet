@@ -21,7 +21,7 @@ pub data Earnings { client: Client, walls: List<Takings> }
 
 pub fn Earnings.pay(self) -> Int { @walls.sum(wall => wall.pay) }
 
-pub fn Earnings.readers(self) -> Size { @walls.sum(wall => wall.reading.readers) }
+pub fn Earnings.readers(self) -> Size { @walls.sum(wall => wall.most_readers) }
 
 pub data Account {
   earnings: List<Earnings>,
@@ -129,6 +129,18 @@ pub spec fn is_earned(earned: Earnings, town: Town) -> Bool {
 
 pub fn earnings(town: Town, day: Day, contract: Contract) -> Earnings {
   claim is_earned(result, town)
+
+  // No wall is left out, and none is counted twice.
+  claim every site: Site {
+    if takings(town.wall(site), site, day, contract.client, contract.rate) is some(taken) {
+      result.walls.has(taken)
+    }
+  }
+
+  claim every at, taken in result.walls {
+    takings(town.wall(taken.site), taken.site, day, contract.client, contract.rate) == taken
+      and every earlier in 0..at { result.walls[earlier].site != taken.site }
+  }
 
   walls = Site.all.filter_map(site => {
     takings(town.wall(site), site, day, contract.client, contract.rate)

@@ -1,4 +1,5 @@
 import ./picture { wall_row }
+import ./reading { read_sheet }
 import ./samples { AnyPlacement, small }
 
 fn game_with_a_client(seed: Int) -> (Game, Contract) {
@@ -82,6 +83,46 @@ test "whatever the orders, a morning only pays for names that show" (
     for order in orders { game.try_order(order) }
     for earned in game.pass_night().account.earnings {
       expect earned.walls.all(wall => wall.pay == 0 or shows_name(game, wall.site, earned.client))
+    }
+  }
+}
+
+// The readers of each of the player's posters for a client on one wall this morning.
+fn readers_by_poster(game: Game, site: Site, client: Client) -> List<Int> {
+  wall = game.town.wall(site)
+  var counts = List<Int>()
+  for id, sheet in wall.sheets {
+    poster = sheet.placement.poster
+    if poster.crew is :player and poster.client == client {
+      counts.push(read_sheet(wall, id, site, game.day).readers)
+    }
+  }
+
+  counts
+}
+
+test "whatever the orders, a stake is settled on each wall's most-read poster of each morning" (
+  seed: Int,
+  sites: [Site; 2],
+  nights: [[Order; 4]; 6],
+) {
+  var game = Game(seed), counts = Map<Client, Int>()
+  game.till = 100_000
+  for orders in nights {
+    // Keeping to two walls crowds a client's posters together.
+    for at, order in orders { game.try_order(Order { ..order, site: sites[at % 2] }) }
+
+    account = game.pass_night().account
+    for contract in game.book.signed + account.closed {
+      counts.get_or_insert(contract.client, 0) += Site.all.sum(
+        site => readers_by_poster(game, site, contract.client).max() else 0
+      )
+      expect counts.get(contract.client) == contract.readers
+    }
+
+    for contract in account.closed {
+      is_won = counts.swap_remove(contract.client) is some(count) and count >= contract.promised
+      expect contract.settlement() == if is_won { contract.stake } else { -contract.stake }
     }
   }
 }

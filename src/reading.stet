@@ -91,8 +91,9 @@ pub fn Reading.pay(self, rate: Rate) -> Size {
   @readers * rate * (@words + @words_read) / (200 * @words)
 }
 
-// What one wall did for one contract on one morning.
-pub data Takings { site: Site, reading: Reading, pay: Size }
+// What one wall did for one contract on one morning. `reading` is that of the poster that earned
+// the `pay`. `most_readers` is what the wall adds to the promise, and may be another poster's.
+pub data Takings { site: Site, reading: Reading, pay: Size, most_readers: Size }
 
 pub spec fn shows_players_name(wall: Wall, client: Client) -> Bool {
   any id in 0..wall.sheets.size {
@@ -125,7 +126,24 @@ pub fn takings(wall: Wall, site: Site, day: Day, client: Client, rate: Rate) -> 
     }
   }
 
+  // Nobody who read the name on a poster of ours is left out of the count.
+  claim every id in 0..wall.sheets.size {
+    if wall.has_up(id, :player, client) {
+      result is some(best) and best.most_readers >= read_sheet(wall, id, site, day).readers
+    }
+  }
+
+  // The count is that of just one poster of ours, and a covered name brings no readers.
+  claim if result is some(best) {
+    any id in 0..wall.sheets.size {
+      wall.has_up(id, :player, client)
+        and best.most_readers == read_sheet(wall, id, site, day).readers
+        and (best.most_readers == 0
+          or is_uncovered(wall, id, wall.sheets[id].placement.name_strip()))
+    }
+  }
+
   id = try wall.ids_of(:player, client).max_by(id => read_sheet(wall, id, site, day).pay(rate))
   reading = read_sheet(wall, id, site, day)
-  Takings { site, reading, pay: reading.pay(rate) }
+  Takings { site, reading, pay: reading.pay(rate), most_readers: reading.readers }
 }

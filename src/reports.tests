@@ -4,7 +4,7 @@ expect [0, 5, 1230, -5, -100].map(pence => money(pence))
   == ["£0.00", "£0.05", "£12.30", "-£0.05", "-£1.00"]
 
 fn takings_at(site: Site, readers: Size, words_read: Size, pay: Size) -> Takings {
-  Takings { site, reading: Reading { readers, words_read, words: 2 }, pay }
+  Takings { site, reading: Reading { readers, words_read, words: 2 }, pay, most_readers: readers }
 }
 
 test "the account shows each wall's pay, or why there was none" {
