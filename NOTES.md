@@ -4,23 +4,28 @@
 - When is a name "covered"? As soon as one of its letters is, even by a copy of the same poster.
 - What is a sheet "stuck to"? Whatever it touched when it was pasted: brick, other sheets or both. It
   never takes hold of what a later fall uncovers, so it falls with the last thing that it touched.
-- Does every visible poster pay? No. A wall's crowd pays each contract once, for the best poster
-  there, so that filling one wall with copies isn't the way to win.
+- Does every visible poster pay? No. A wall's crowd pays each contract once, for the poster there
+  that earns most, so that filling one wall with copies isn't the way to win.
 
 ## Rules that must always hold
 1. Each spot on a wall shows the topmost sheet that's still there, or else bare brick.
-2. I'm paid only for what the crowd could read. A poster whose name is covered earns nothing.
+2. I'm paid only for what the crowd could read. A poster whose name is covered earns me neither money
+   nor readers.
 3. When a sheet falls, whatever it hid comes back exactly as it was.
 4. A sheet that's stuck only to fallen sheets falls too. One that still has a hold stays up.
 5. My crew never uses more paper or paste than the cart holds, and a refused order costs me nothing.
 6. My till changes by exactly what the morning's account says.
+7. Everyone who reads my client's name on a poster of mine counts toward my promise, once for each
+   wall and morning, however little of the message shows.
 
 ## Other rules
 The numbers, and most rules of play, are in src/rules.txt, which the game prints.
 - Offers last a day. There are three on day 1, two a day after that, and none on days 29 and 30.
 - A contract pays from the next morning through its last day, when its stake is settled.
 - If I sign a client again, my old posters for them earn again. Rivals' posters never earn for me.
-- Any reader of the name counts toward my promise, whether or not the message shows.
+- Each morning, a wall adds to my promise the readers of my most-read poster there for that client.
+  Two posters' readers are never added together, and other crews' posters add nothing.
+- A wall's pay and its `*` are those of the poster that earns most, which may not be the most read.
 - A poster's pay is rounded down to a penny.
 - The crowds shown above the walls are tomorrow's, since those are who will see tonight's work.
 - `look` and the reply to an order show the walls as my crew will leave them, before the rivals.

@@ -38,6 +38,9 @@ a good month. Games aren't saved, but the same number and the same commands repl
 - A wall pays a contract in the morning only if one of your posters for that client has its whole
   name showing there. Its readers earn you between half the rate, for the name alone, and all of it.
   That the name and words are printed where the pay rule looks for them is only tested.
+- The readers that a wall gives a contract in the morning are those of your most-read poster there
+  for that client, among those whose whole name shows, and no wall is left out or listed twice.
+  Adding them to the promise, and settling the stake on that, is only tested.
 - A night's jobs never need more than 5 rolls, 7 pots or one tear. The cart refuses a job only for
   those limits or for want of money, and a refused order changes nothing.
 - A night changes the till by exactly the account's balance. That the printed account adds up to it

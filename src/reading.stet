@@ -102,8 +102,9 @@ pub spec fn shows_players_name(wall: Wall, client: Client) -> Bool {
   }
 }
 
-// A crowd only counts once, so a wall pays for the best of the player's posters for a client. It's
-// none if the player has no poster for that client on the wall.
+// A crowd only counts once. So of the player's posters for a client, a wall pays for the one that
+// earns most, and counts the readers of the one that's read most. It's none if the player has no
+// poster for that client on the wall.
 pub fn takings(wall: Wall, site: Site, day: Day, client: Client, rate: Rate) -> Takings? {
   // Any pay is for a poster of ours whose whole name shows.
   claim if result is some(best) {
@@ -143,7 +144,10 @@ pub fn takings(wall: Wall, site: Site, day: Day, client: Client, rate: Rate) -> 
     }
   }
 
-  id = try wall.ids_of(:player, client).max_by(id => read_sheet(wall, id, site, day).pay(rate))
-  reading = read_sheet(wall, id, site, day)
-  Takings { site, reading, pay: reading.pay(rate), most_readers: reading.readers }
+  ids = wall.ids_of(:player, client)
+  best_paid = try ids.max_by(id => read_sheet(wall, id, site, day).pay(rate))
+  most_read = try ids.max_by(id => read_sheet(wall, id, site, day).readers)
+  reading = read_sheet(wall, best_paid, site, day)
+  most_readers = read_sheet(wall, most_read, site, day).readers
+  Takings { site, reading, pay: reading.pay(rate), most_readers }
 }
