@@ -1,5 +1,6 @@
 // Whole months, played by typing at the game and checked against what it prints.
 import ./game { Game, earnings }
+import ./samples { pasted_by }
 import ./session { answer }
 import ./town { Site }
 
@@ -60,4 +61,27 @@ test "steady work sees out the month in profit, and every morning's account adds
   }
 
   expect till > 3000 and game.book.signed.is_empty()
+}
+
+test "Grubb takes on one hand for day 15, and no other for polling day" {
+  orders = [
+    "accept crowne",
+    "accept yankle",
+    "accept molar",
+    "post crowne station",
+    "post yankle station",
+    "post molar station",
+    "post crowne docks",
+    "post yankle market",
+    "post molar chapel",
+    "go",
+  ]
+  var game = Game(12), new_sheets = Map<Int, Int>()
+  for morning in 2..=30 {
+    before = pasted_by(game.town, :grubb)
+    for order in orders { _ = answer(edit game, order) }
+    new_sheets[morning] = pasted_by(game.town, :grubb) - before
+  }
+
+  expect [14, 15, 29, 30].map(morning => new_sheets.get(morning) else 0) == [2, 3, 3, 3]
 }

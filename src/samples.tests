@@ -1,6 +1,7 @@
 // Shorthand for the tests' walls.
 import ./clients { Client }
 import ./poster { Crew, Format, Poster, Spot }
+import ./town { Site, Town }
 import ./wall { Placement, Wall, wall_height, wall_width }
 
 pub fn small(client: Client, column: Int, row: Int, crew: Crew = :player) -> Placement {
@@ -15,6 +16,11 @@ pub fn wall_of(placements: [Placement]) -> Wall {
   var wall = Wall()
   for placement in placements { wall.paste(placement, 6) }
   wall
+}
+
+// How many sheets a crew has pasted so far, including those that have fallen.
+pub fn pasted_by(town: Town, crew: Crew) -> Int {
+  Site.all.sum(site => town.wall(site).sheets.count(sheet => sheet.placement.poster.crew == crew))
 }
 
 // What a test generates in place of a Placement, since every one of these fits on the wall.
