@@ -1,6 +1,7 @@
 import ./picture { wall_row }
+import ./poster { Crew }
 import ./reading { read_sheet }
-import ./samples { AnyPlacement, small }
+import ./samples { AnyPlacement, pasted_by, small }
 
 fn game_with_a_client(seed: Int) -> (Game, Contract) {
   var game = Game(seed)
@@ -136,6 +137,25 @@ test "covering a name of the Snipes' is paid back the same night" {
   game.post(:park, small(contract.client, column, 0), :plain)
   game.post(:chapel, small(contract.client, 0, 0), :plain)
   expect game.pass_night().news.revenges == revenges
+}
+
+test "on every night of the month, each rival crew pastes its share and no more" (
+  seed: Int,
+  nights: [Order; 29],
+) {
+  var game = Game(seed)
+  game.till = 100_000
+  for order in nights {
+    game.try_order(order)
+    before = game.town
+    revenges = game.pass_night().news.revenges
+    grubbs_share = if game.day <= 14 { 2 } else { 3 }
+    for (crew, share) in [(Crew.pym, 2), (Crew.snipe, 1 + revenges), (Crew.grubb, grubbs_share)] {
+      expect pasted_by(game.town, crew) - pasted_by(before, crew) == share
+    }
+  }
+
+  expect game.ending() == :polling_day
 }
 
 test "the month ends on day 30, when the winner pays again" {

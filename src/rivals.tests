@@ -5,7 +5,7 @@ test "Grubb never touches the top three rows" (seed: Int, day: Day) {
   var rng = random.new(seed), town = Town()
   make_rounds(edit rng, edit town, day)
   placements = Site.all.flat_map(site => town.wall(site).sheets.map(sheet => sheet.placement))
-  expect placements.size == 5 + day / 15
+  expect placements.size == if day <= 14 { 5 } else { 6 }
   expect placements.all(placed => placed.poster.crew is not :grubb or placed.corner.row >= 3)
 }
 
