@@ -17,6 +17,8 @@
 6. My till changes by exactly what the morning's account says.
 7. Everyone who reads my client's name on a poster of mine counts toward my promise, once for each
    wall and morning, however little of the message shows.
+8. On every night of the month, each rival crew pastes as many sheets as these notes say, apart from
+   the Snipes' revenge.
 
 ## Other rules
 The numbers, and most rules of play, are in src/rules.txt, which the game prints.
@@ -32,7 +34,8 @@ The numbers, and most rules of play, are in src/rules.txt, which the game prints
 - Paper and paste are paid for as they're used, must be covered by the till, and don't carry over.
 - Tearing is free, and takes down whatever was stuck only to that sheet.
 - Each week has four dry nights, two drizzles and a downpour. The forecast is never wrong.
-- Each night Miss Pym pastes two sheets, the Snipes one, and Grubb two, or three from day 15.
+- Each night Miss Pym pastes two sheets and the Snipes one. Grubb pastes two before each of the
+  mornings of days 2 to 14, and three before each of days 15 to 30.
 - The foreman spares my paying names, then their messages, and prefers low rows and thin piles.
 - The news tells only of names that I'm paid for, and of old campaigns that come to light.
 - Hobb's old campaign doesn't count in the election. A tie goes to Hobb, and then to Quill.

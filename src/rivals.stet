@@ -60,7 +60,8 @@ pub fn make_rounds(edit rng: random.Rng, edit town: Town, day: Day) {
     pym_pastes(edit rng, edit town.wall(pick(edit rng, Site.all)))
   }
 
-  for _ in 0..2 + day / 15 { grubb_pastes(edit rng, edit town, day) }
+  grubbs_sheets = if day < 15 { 2 } else { 3 }
+  for _ in 0..grubbs_sheets { grubb_pastes(edit rng, edit town, day) }
 
   choices = placements_of(roll_poster(edit rng, :snipe))
   paste_one_of(edit rng, edit town.wall(pick(edit rng, Site.all)), choices)
