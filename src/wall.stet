@@ -98,7 +98,17 @@ pub type Wall { pub readonly sheets: List<Sheet> = [] }
     if sheet.is_up() { has_a_hold(@sheets, id) }
   }
 
+  claim every method { @keeps_sheets_of(old self) }
+
 pub fn Wall.new() -> Wall { Wall {} }
+
+// Each sheet of an earlier wall has the same print, place, hold and position in the pile. It may
+// have lost grip but can't have gained any, so what has fallen stays down.
+pub spec fn Wall.keeps_sheets_of(self, earlier: Wall) -> Bool {
+  earlier.sheets.size <= @sheets.size and every id, sheet in earlier.sheets {
+    @sheets[id] == Sheet { ..sheet, grip: @sheets[id].grip } and @sheets[id].grip <= sheet.grip
+  }
+}
 
 pub spec fn Wall.is_topmost(self, id: Int, spot: Spot) -> Bool {
   0 <= id < @sheets.size
@@ -203,10 +213,24 @@ pub fn Wall.loosen(edit self, losses: [Size]) {
   }
 }
 
+// One sheet is down, with those that it left without a hold, and the rest are just as they were.
+pub spec fn is_torn_down(before: Wall, after: Wall, torn: Int) -> Bool {
+  after.sheets.size == before.sheets.size
+    and after.keeps_sheets_of(before)
+    and every id, sheet in before.sheets {
+      after.sheets[id].grip
+        == if id != torn and has_a_hold(after.sheets, id) { sheet.grip } else { 0 }
+    }
+}
+
 // Pulls one sheet off the wall.
 pub fn Wall.tear_down(edit self, id: Int) {
   require 0 <= id < @sheets.size
   claim not @sheets[id].is_up()
+  claim is_torn_down(old self, self, id)
+
+  // Whatever it hid is untouched, down to the grip.
+  claim every below in 0..id { @sheets[below] == (old @sheets)[below] }
 
   var losses = List.filled(@sheets.size, Size(0))
   losses[id] = @sheets[id].grip
@@ -225,5 +249,13 @@ pub fn Wall.thickness(self, placement: Placement) -> Size { most_layers(@sheets,
 
 // The most layers of paper that a sheet has under any one spot.
 pub fn Wall.layers_under(self, id: Int) -> Size {
+  claim every spot in @sheets[id].placement.spots() {
+    @sheets[..id].count(sheet => sheet.is_at(spot)) <= result
+  }
+
+  claim any spot in @sheets[id].placement.spots() {
+    @sheets[..id].count(sheet => sheet.is_at(spot)) == result
+  }
+
   most_layers(@sheets[..id], @sheets[id].placement)
 }

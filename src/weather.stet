@@ -1,6 +1,6 @@
 // The rain, and what it does to thick layers of paper.
 import random
-import ./wall { Wall }
+import ./wall { Wall, has_a_hold }
 
 // `soak` is the grip that a sheet loses in one night for each layer of paper under it.
 pub table Weather | soak: Size {
@@ -22,9 +22,29 @@ pub fn roll_weather(edit rng: random.Rng, nights: Size) -> List<Weather> {
   rolled
 }
 
+// A dry night changes nothing. For each layer under a sheet, a drizzle takes 1 from its grip and a
+// downpour 2. It falls if that leaves it no grip or no hold, and nothing else about it changes.
+pub spec fn is_rained_on(before: Wall, after: Wall, weather: Weather) -> Bool {
+  if weather is :dry { return after == before }
+
+  per_layer = if weather is :downpour { 2 } else { 1 }
+  after.sheets.size == before.sheets.size
+    and after.keeps_sheets_of(before)
+    and every id, sheet in before.sheets {
+      after.sheets[id].grip
+        == if sheet.is_up() and has_a_hold(after.sheets, id) {
+          max(sheet.grip - per_layer * before.layers_under(id), 0)
+        } else {
+          0
+        }
+    }
+}
+
 // Water gets between the layers, so a pile peels from the outside, and a sheet that has only brick
 // behind it never loosens. All the sheets soak at once, by how thick the wall was at nightfall.
 pub fn rain_on(edit wall: Wall, weather: Weather) {
+  claim is_rained_on(old wall, wall, weather)
+
   if weather is :dry { return }
 
   losses = List.filled_by(wall.sheets.size, id => {
