@@ -1,7 +1,7 @@
 // The jobs that the player's crew will do tonight, and the paper and paste that they take.
 import ./poster { Format }
 import ./town { Day, Site, Town }
-import ./wall { Placement }
+import ./wall { Placement, Wall, has_a_hold }
 
 pub const cart_paper = 5  // rolls
 pub const cart_paste = 7  // pots
@@ -88,10 +88,51 @@ pub fn Cart.add(edit self, job: Job, day: Day, till: Int) {
 }
 
 // Only the last job can be taken back, since later jobs depend on what earlier ones did.
-pub fn Cart.undo(edit self) -> Job? { @jobs.pop() }
+pub fn Cart.undo(edit self) -> Job? {
+  claim if result is some(job) {
+    @jobs + [job] == old @jobs
+  } else {
+    old @jobs.is_empty() and @jobs.is_empty()
+  }
+
+  @jobs.pop()
+}
+
+// The posters that some jobs paste on one wall, in order, each with the grip of its paste.
+pub spec fn posted_at(jobs: [Job], site: Site) -> [(Placement, Size)] {
+  jobs.filter_map(job => {
+    if job is :post(at, placement, paste) and at == site { (placement, paste.grip) } else { none }
+  })
+}
+
+// The wall has gained just the posters that were ordered for it. Each sheet, old or new, has all
+// its grip unless it was torn down or has lost its hold.
+pub spec fn is_work_done(before: Wall, after: Wall, site: Site, jobs: [Job]) -> Bool {
+  expected = before.sheets.map(sheet => (sheet.placement, sheet.grip)) + posted_at(jobs, site)
+  after.keeps_sheets_of(before)
+    and after.sheets.size == expected.size
+    and every id, sheet in after.sheets {
+      is_torn = jobs.any(job => job is :tear(at, torn) and at == site and torn == id)
+      sheet.placement == expected[id].0
+        and sheet.grip
+          == if has_a_hold(after.sheets, id) and not is_torn { expected[id].1 } else { 0 }
+    }
+}
 
 pub fn Cart.do_jobs(self, edit town: Town) {
-  for job in @jobs {
+  claim every site: Site {
+    is_work_done((old town).wall(site), town.wall(site), site, @jobs)
+  }
+
+  for done, job in @jobs {
+    invariant every site: Site {
+      is_work_done((old town).wall(site), town.wall(site), site, @jobs[..done])
+    }
+
+    invariant every earlier in @jobs[..done] {
+      if earlier is :tear(site, id) { id < town.wall(site).sheets.size }
+    }
+
     match job {
       :post(site, placement, paste) => town.wall(site).paste(placement, paste.grip)
       :tear(site, id) => town.wall(site).tear_down(id)

@@ -1,6 +1,6 @@
 // The state of the business, the player's orders, and what happens in a night.
 import random
-import ./cart { Cart, Job, Paste }
+import ./cart { Cart, Job, Paste, is_work_done }
 import ./clients { Client }
 import ./contracts { Book, Contract }
 import ./election { Election }
@@ -62,6 +62,8 @@ pub type Game {
   pub readonly election: Election,
   nights: List<Weather>,
 }
+  // Orders only touch the book and the cart. It takes a night to change anything else.
+  claim every method except [pass_night] { self == Game { ..old self, book: @book, cart: @cart } }
 
 pub fn Game.new(seed: Int) -> Game {
   var weather_dice = dice(seed, :weather, 1), town_dice = dice(seed, :old_campaigns, 1)
@@ -88,6 +90,10 @@ pub fn Game.forecast(self) -> List<Weather> { copy @nights[@day - 1..].first_ite
 
 // The walls as the player's crew will leave them tonight, before anyone else comes by.
 pub fn Game.planned_town(self) -> Town {
+  claim every site: Site {
+    is_work_done(@town.wall(site), result.wall(site), site, @cart.jobs)
+  }
+
   var town = @town
   @cart.do_jobs(edit town)
   town
@@ -102,6 +108,11 @@ pub fn Game.accept(edit self, client: Client) -> Contract {
 pub fn Game.post(edit self, site: Site, placement: Placement, paste: Paste) {
   require placement.poster.crew is :player
   claim if fails { self == old self }
+  claim if succeeds {
+    @cart.jobs == old @cart.jobs + [:post(site, placement, paste)]
+  }
+
+  claim @book == old @book
 
   client = placement.poster.client
   if @book.contract_for(client) is none { fail Refusal.no_contract(client) }
@@ -112,6 +123,12 @@ pub fn Game.post(edit self, site: Site, placement: Placement, paste: Paste) {
 // Has the crew tear down the sheet that shows at a spot.
 pub fn Game.tear(edit self, site: Site, spot: Spot) {
   claim if fails { self == old self }
+  claim if succeeds {
+    (old self).planned_town().wall(site).top_at(spot) is some(id)
+      and @cart.jobs == old @cart.jobs + [:tear(site, id)]
+  }
+
+  claim @book == old @book
 
   id = @planned_town().wall(site).top_at(spot) else fail Refusal.bare_brick
   @cart.add(:tear(site, id), @day, @till)

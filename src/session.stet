@@ -119,6 +119,13 @@ fn post(edit game: Game, posting: Posting) -> List<Text> {
 }
 
 fn obey(edit game: Game, command: Command) -> Reply {
+  claim if fails { game == old game }
+
+  // Nothing but sending the crew out costs money, or changes a wall.
+  claim if command is not :go {
+    game.till == (old game).till and game.town == (old game).town
+  }
+
   lines: List<Text> = match command {
     :accept(client) => accept(edit game, client)
     :post(posting) => post(edit game, posting)
