@@ -4,7 +4,7 @@ import ./clients { Client, bygone_clients, paying_clients }
 import ./poster { Crew, Format, Poster }
 import ./reading { high_rows, legible_ids }
 import ./town { Day, Site, Town }
-import ./wall { Placement, Wall, placements_of }
+import ./wall { Placement, placements_of }
 
 fn pick<T: Copy>(edit rng: random.Rng, choices: [T]) -> T {
   rng.choice(choices) else panic("there's always something to pick")
@@ -18,8 +18,25 @@ fn roll_poster(edit rng: random.Rng, crew: Crew) -> Poster {
   Poster { client: pick(edit rng, paying_clients), format: roll_format(edit rng), crew }
 }
 
-fn paste_one_of(edit rng: random.Rng, edit wall: Wall, choices: [Placement]) {
-  wall.paste(pick(edit rng, choices), rng.between(4, 10))
+// Every sheet that was on a wall is just as it was, and any new ones are on top.
+pub spec fn is_pasted_over(before: Town, after: Town) -> Bool {
+  every site: Site {
+    before.wall(site).sheets.is_prefix_of(after.wall(site).sheets)
+  }
+}
+
+// One crew has put up `count` sheets, and that's all that has happened.
+pub spec fn has_pasted(before: Town, after: Town, crew: Crew, count: Int) -> Bool {
+  is_pasted_over(before, after) and every other: Crew {
+    after.sheets_by(other) == before.sheets_by(other) + if other == crew { count } else { 0 }
+  }
+}
+
+fn paste_one_of(edit rng: random.Rng, edit town: Town, site: Site, choices: [Placement]) {
+  claim any chosen in choices { has_pasted(old town, town, chosen.poster.crew, 1) }
+
+  chosen = pick(edit rng, choices)
+  town.wall(site).paste(chosen, rng.between(4, 10))
 }
 
 pub fn old_town(edit rng: random.Rng) -> Town {
@@ -36,13 +53,18 @@ pub fn old_town(edit rng: random.Rng) -> Town {
 
 // Grubb follows the crowds and covers anything, but has no ladder for the high rows.
 fn grubb_pastes(edit rng: random.Rng, edit town: Town, day: Day) {
+  claim has_pasted(old town, town, :grubb, 1)
+
   at = rng.weighted(Site.all.map(site => F64(site.crowd(day)))) else panic("every wall has a crowd")
   choices = placements_of(roll_poster(edit rng, :grubb)).filter(low => low.corner.row >= high_rows)
-  paste_one_of(edit rng, edit town.wall(Site.all[at]), choices)
+  paste_one_of(edit rng, edit town, Site.all[at], choices)
 }
 
 // Miss Pym covers as few of this year's names as she can.
-fn pym_pastes(edit rng: random.Rng, edit wall: Wall) {
+fn pym_pastes(edit rng: random.Rng, edit town: Town, site: Site) {
+  claim has_pasted(old town, town, :pym, 1)
+
+  wall = town.wall(site)
   names = legible_ids(wall)
     .map(id => wall.sheets[id].placement)
     .filter(placement => placement.poster.crew is not :bygone)
@@ -51,20 +73,50 @@ fn pym_pastes(edit rng: random.Rng, edit wall: Wall) {
   harms = choices.map(choice => names.count(name => choice.overlaps(name)))
   least = harms.min() else panic("every poster fits somewhere")
   kindest = choices.filter(choice => names.count(name => choice.overlaps(name)) == least)
-  paste_one_of(edit rng, edit wall, kindest)
+  paste_one_of(edit rng, edit town, site, kindest)
+}
+
+fn snipes_paste(edit rng: random.Rng, edit town: Town) {
+  claim has_pasted(old town, town, :snipe, 1)
+
+  choices = placements_of(roll_poster(edit rng, :snipe))
+  site = pick(edit rng, Site.all)
+  paste_one_of(edit rng, edit town, site, choices)
+}
+
+// The sheets that a crew pastes on an ordinary night, before the morning of `day`.
+pub spec fn nightly_sheets(crew: Crew, day: Day) -> Int {
+  match crew {
+    :pym => 2
+    :snipe => 1
+    :grubb => if day <= 14 { 2 } else { 3 }
+    :player | :bygone => 0
+  }
 }
 
 // A night's ordinary work, for the crowds of `day`. Grubb takes on a hand halfway through.
 pub fn make_rounds(edit rng: random.Rng, edit town: Town, day: Day) {
-  for _ in 0..2 {
-    pym_pastes(edit rng, edit town.wall(pick(edit rng, Site.all)))
+  claim is_pasted_over(old town, town)
+  claim every crew: Crew {
+    town.sheets_by(crew) == (old town).sheets_by(crew) + nightly_sheets(crew, day)
   }
 
-  grubbs_sheets = if day < 15 { 2 } else { 3 }
-  for _ in 0..grubbs_sheets { grubb_pastes(edit rng, edit town, day) }
+  for done in 0..2 {
+    invariant has_pasted(old town, town, :pym, done)
 
-  choices = placements_of(roll_poster(edit rng, :snipe))
-  paste_one_of(edit rng, edit town.wall(pick(edit rng, Site.all)), choices)
+    site = pick(edit rng, Site.all)
+    pym_pastes(edit rng, edit town, site)
+  }
+
+  spec after_pym = town
+  grubbs_sheets = if day < 15 { 2 } else { 3 }
+  for done in 0..grubbs_sheets {
+    invariant has_pasted(after_pym, town, :grubb, done)
+
+    grubb_pastes(edit rng, edit town, day)
+  }
+
+  snipes_paste(edit rng, edit town)
 }
 
 // How many of the Snipes' names could be read before the player's crew went out, and can't now.
@@ -79,6 +131,8 @@ pub fn insults(before: Town, after: Town) -> Size {
 
 // The Snipes cover one of the names that the player is being paid for. Returns false if none shows.
 pub fn take_revenge(edit rng: random.Rng, edit town: Town, clients: [Client]) -> Bool {
+  claim has_pasted(old town, town, :snipe, if result { 1 } else { 0 })
+
   var targets = List<(Site, Placement)>()
   for site in Site.all {
     for id in legible_ids(town.wall(site)) {
@@ -92,6 +146,6 @@ pub fn take_revenge(edit rng: random.Rng, edit town: Town, clients: [Client]) ->
   (site, target) = rng.choice(targets) else return false
   poster = roll_poster(edit rng, :snipe)
   choices = placements_of(poster).filter(choice => choice.overlaps(target.name_strip()))
-  paste_one_of(edit rng, edit town.wall(site), choices)
+  paste_one_of(edit rng, edit town, site, choices)
   true
 }

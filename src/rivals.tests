@@ -10,9 +10,10 @@ test "Grubb never touches the top three rows" (seed: Int, day: Day) {
 }
 
 test "Miss Pym spares a name when there's room elsewhere" (seed: Int) {
-  var rng = random.new(seed), wall = wall_of([small(:hobb, 2, 3)])
-  pym_pastes(edit rng, edit wall)
-  expect wall.sheets.size == 2 and is_name_legible(wall, 0)
+  var rng = random.new(seed), town = Town()
+  town.wall(:park) = wall_of([small(:hobb, 2, 3)])
+  pym_pastes(edit rng, edit town, :park)
+  expect town.wall(:park).sheets.size == 2 and is_name_legible(town.wall(:park), 0)
 }
 
 test "the Snipes are insulted by losing a name, and not by losing a message" {

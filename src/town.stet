@@ -1,5 +1,6 @@
 // The six walls, the calendar, and the crowds that pass.
 import ./clients { Trade }
+import ./poster { Crew }
 import ./wall { Wall }
 
 // The month begins on a Monday, and ends on the morning of polling day.
@@ -39,3 +40,5 @@ pub type Town { walls: List<Wall> } where walls.size == Site.all.size
 pub fn Town.new() -> Town { Town { walls: List.filled(Site.all.size, Wall()) } }
 
 pub fn Town.wall(self, site: Site) -> edit Wall { @walls[Int(site)] }
+
+pub spec fn Town.sheets_by(self, crew: Crew) -> Int { @walls.sum(wall => wall.sheets_by(crew)) }

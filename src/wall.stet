@@ -61,6 +61,8 @@ pub fn Placement.overlaps(self, strip: Strip) -> Bool {
 
 // Everywhere that a poster fits on a wall, in reading order.
 pub fn placements_of(poster: Poster) -> List<Placement> {
+  claim every placement in result { placement.poster == poster and placement.fits() }
+
   var placements = List<Placement>()
   for row in 0..=wall_height - poster.format.height {
     for column in 0..=wall_width - poster.format.width {
@@ -157,12 +159,22 @@ pub fn Wall.ids_of(self, crew: Crew, client: Client) -> List<Int> {
   ids
 }
 
+// How many sheets a crew has pasted so far, including those that have fallen.
+pub spec fn Wall.sheets_by(self, crew: Crew) -> Int {
+  @sheets.count(sheet => sheet.placement.poster.crew == crew)
+}
+
 pub fn Wall.paste(edit self, placement: Placement, grip: Size) {
   require placement.fits(), grip > 0
 
   // The new sheet goes on top, and nothing happens to those that it hides.
   claim @sheets.size == (old @sheets).size + 1 and @sheets[..@sheets.size - 1] == old @sheets
   claim @sheets.last() is some(new) and new.placement == placement and new.grip == grip
+
+  claim every crew: Crew {
+    @sheets_by(crew)
+      == (old self).sheets_by(crew) + if crew == placement.poster.crew { 1 } else { 0 }
+  }
 
   // It's stuck to just what was showing where it went.
   claim @sheets.last() is some(new)
