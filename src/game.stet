@@ -5,12 +5,12 @@ import ./clients { Client }
 import ./contracts { Book, Contract }
 import ./election { Election }
 import ./news { News, gather_news }
-import ./poster { Spot }
+import ./poster { Crew, Spot }
 import ./reading { Takings, shows_players_name, takings }
 import ./rivals
 import ./town { Day, Site, Town, polling_day }
 import ./wall { Placement }
-import ./weather { Weather, rain_on, roll_weather }
+import ./weather { Weather, is_rained_on, rain_on, roll_weather }
 
 // All money is in pence.
 pub const opening_till = 3000
@@ -39,6 +39,9 @@ pub fn Account.balance(self) -> Int {
     - @wages
 }
 
+// The walls after the player's crew, after the rivals and after the rain.
+pub data Night { dusk: Town, midnight: Town, dawn: Town, weather: Weather, revenges: Size }
+
 pub data Morning { news: News, account: Account }
 
 pub type Ending = bankrupt | polling_day
@@ -62,6 +65,8 @@ pub type Game {
   pub readonly election: Election,
   nights: List<Weather>,
 }
+  claim @nights.size == polling_day - 1
+
   // Orders only touch the book and the cart. It takes a night to change anything else.
   claim every method except [pass_night] { self == Game { ..old self, book: @book, cart: @cart } }
 
@@ -86,7 +91,11 @@ pub fn Game.ending(self) -> Ending? {
 }
 
 // The weather of tonight and the two nights after, as far as the month goes.
-pub fn Game.forecast(self) -> List<Weather> { copy @nights[@day - 1..].first_items(3) }
+pub fn Game.forecast(self) -> List<Weather> {
+  claim result.size == min(3, polling_day - @day)
+
+  copy @nights[@day - 1..].first_items(3)
+}
 
 // The walls as the player's crew will leave them tonight, before anyone else comes by.
 pub fn Game.planned_town(self) -> Town {
@@ -166,7 +175,60 @@ pub fn earnings(town: Town, day: Day, contract: Contract) -> Earnings {
   Earnings { client: contract.client, walls }
 }
 
-// The player's crew goes out first, then the rivals, then the rain falls. The crowds come after.
+// The player's crew goes out first, then the rivals, then the rain falls.
+pub fn Game.tonight(self) -> Night {
+  require @day < polling_day
+  claim result.dusk == @planned_town()
+
+  // The rivals paste their usual sheets and the Snipes' revenge, and harm no sheet.
+  claim rivals.is_pasted_over(result.dusk, result.midnight)
+  claim every crew: Crew {
+    result.midnight.sheets_by(crew)
+      == result.dusk.sheets_by(crew)
+        + rivals.nightly_sheets(crew, @day + 1)
+        + if crew is :snipe { result.revenges } else { 0 }
+  }
+
+  claim result.revenges <= rivals.insults(@town, result.dusk)
+
+  // The weather is as forecast, and falls once on every wall.
+  claim result.weather == @forecast()[0]
+  claim every site: Site {
+    is_rained_on(result.midnight.wall(site), result.dawn.wall(site), result.weather)
+  }
+
+  claim every site: Site { result.dawn.wall(site).keeps_sheets_of(@town.wall(site)) }
+
+  tomorrow = @day + 1
+  dusk = @planned_town()
+  insults = rivals.insults(@town, dusk)
+  var midnight = copy dusk, rival_dice = dice(@seed, :rivals, tomorrow), revenges = 0
+  rivals.make_rounds(edit rival_dice, edit midnight, tomorrow)
+  spec after_rounds = midnight
+  while revenges < insults and rivals.take_revenge(edit rival_dice, edit midnight, @clients()) {
+    invariant rivals.has_pasted(after_rounds, midnight, :snipe, revenges)
+
+    revenges += 1
+  }
+
+  weather = @nights[@day - 1]
+  var dawn = copy midnight
+  for done, site in Site.all {
+    invariant every other: Site {
+      if Int(other) < done {
+        is_rained_on(midnight.wall(other), dawn.wall(other), weather)
+      } else {
+        dawn.wall(other) == midnight.wall(other)
+      }
+    }
+
+    rain_on(edit dawn.wall(site), weather)
+  }
+
+  Night { dusk, midnight, dawn, weather, revenges }
+}
+
+// The crowds come after the night's work and weather, and the money is settled on what they read.
 pub fn Game.pass_night(edit self) -> Morning {
   require @ending() is none
   claim @till == old @till + result.account.balance()
@@ -175,23 +237,20 @@ pub fn Game.pass_night(edit self) -> Morning {
   // A wall only pays if the name shows there as the player sees it in the morning.
   claim every earned in result.account.earnings { is_earned(earned, @town) }
 
-  weather = @nights[@day - 1]
+  // The morning's walls are those of dawn, and no sheet on them has been moved or reprinted.
+  claim @day == old @day + 1 and @town == (old self).tonight().dawn
+  claim every site: Site { @town.wall(site).keeps_sheets_of((old @town).wall(site)) }
+
+  // The forecast is never wrong, whether for tonight or for the nights after.
+  claim result.news.weather == (old self).forecast()[0]
+  claim (old self).forecast()[1..].is_prefix_of(@forecast())
+
+  night = @tonight()
   materials = @cart.price(@day)
-  dusk = @planned_town()
-  insults = rivals.insults(@town, dusk)
+  news = gather_news(night.dusk, night.dawn, @clients(), night.weather, night.revenges)
   @cart = Cart()
-  @town = dusk
+  @town = night.dawn
   @day += 1
-
-  var rival_dice = dice(@seed, :rivals, @day)
-  rivals.make_rounds(edit rival_dice, edit @town, @day)
-  var revenges = 0
-  while revenges < insults and rivals.take_revenge(edit rival_dice, edit @town, @clients()) {
-    revenges += 1
-  }
-
-  for site in Site.all { rain_on(edit @town.wall(site), weather) }
-  news = gather_news(dusk, @town, @clients(), weather, revenges)
 
   all_earnings = @book.signed.map(contract => earnings(@town, @day, contract))
   for earned in all_earnings {

@@ -1,7 +1,7 @@
 import ./picture { wall_row }
 import ./poster { Crew }
 import ./reading { read_sheet }
-import ./samples { AnyPlacement, pasted_by, small }
+import ./samples { AnyPlacement, big, pasted_by, small }
 
 fn game_with_a_client(seed: Int) -> (Game, Contract) {
   var game = Game(seed)
@@ -137,6 +137,40 @@ test "covering a name of the Snipes' is paid back the same night" {
   game.post(:park, small(contract.client, column, 0), :plain)
   game.post(:chapel, small(contract.client, 0, 0), :plain)
   expect game.pass_night().news.revenges == revenges
+}
+
+test "each spoiled name of the Snipes' costs one of mine, for as long as any shows" {
+  (start, contract) = game_with_a_client(1)
+  var game = copy start
+  game.town = Town()
+  for site in [Site.park, :docks, :tavern] {
+    game.town.wall(site).paste(small(:hobb, 0, 0, :snipe), 6)
+    game.post(site, small(contract.client, 0, 0), :plain)
+  }
+
+  // With a name on every wall, there are three left to cover whatever the other crews do.
+  for site in Site.all { game.town.wall(site).paste(small(contract.client, 21, 0), 6) }
+  expect game.pass_night().news.revenges == 3
+
+  game = start
+  game.town = Town()
+  game.town.wall(:park).paste(small(:hobb, 0, 0, :snipe), 6)
+  game.tear(:park, Spot { column: 0, row: 0 })
+  expect game.pass_night().news.revenges == 0
+}
+
+test "the night's own weather falls on every wall, and on a poster that has just gone up" {
+  (start, contract) = game_with_a_client(1)
+  var game = copy start
+  site = each(Site.all)
+  (tonight, grip) = each((Weather.dry, 6), (Weather.drizzle, 5), (Weather.downpour, 4))
+  game.nights[0] = tonight
+  game.nights[1] = if tonight is :dry { :downpour } else { :dry }
+  game.town = Town()
+  game.town.wall(site).paste(big(:jumbo, 0, 0, :bygone), 6)
+  game.post(site, small(contract.client, 1, 1), :plain)
+  expect game.pass_night().news.weather == tonight
+  expect game.town.wall(site).sheets[..2].map(sheet => sheet.grip) == [6, grip]
 }
 
 test "on every night of the month, each rival crew pastes its share and no more" (

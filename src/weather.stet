@@ -11,6 +11,8 @@ pub table Weather | soak: Size {
 
 // Every week has the same mix of nights, in its own order, so that no month is all dry or all wet.
 pub fn roll_weather(edit rng: random.Rng, nights: Size) -> List<Weather> {
+  claim result.size == nights
+
   var rolled = List<Weather>()
   while rolled.size < nights {
     var week: List<Weather> = [:dry, :dry, :dry, :dry, :drizzle, :drizzle, :downpour]
