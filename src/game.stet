@@ -6,7 +6,7 @@ import ./contracts { Book, Contract }
 import ./election { Election }
 import ./news { News, gather_news }
 import ./poster { Crew, Spot }
-import ./reading { Takings, shows_players_name, takings }
+import ./reading { Takings, read_sheet, shows_players_name, takings }
 import ./rivals
 import ./town { Day, Site, Town, polling_day }
 import ./wall { Placement }
@@ -32,6 +32,15 @@ pub data Account {
 }
 
 pub fn Account.balance(self) -> Int {
+  claim result + @materials + @wages
+    == @earnings.sum(earned => earned.walls.sum(wall => wall.pay))
+      + @closed.sum(contract => if contract.readers >= contract.promised {
+        contract.stake
+      } else {
+        -contract.stake
+      })
+      + @gratuity
+
   @earnings.sum(earned => earned.pay())
     + @closed.sum(contract => contract.settlement())
     + @gratuity
@@ -153,8 +162,26 @@ pub spec fn is_earned(earned: Earnings, town: Town) -> Bool {
   }
 }
 
+// No poster of ours for the client is worth more, at the signed rate, than its wall paid, or has
+// more readers than its wall counted.
+pub spec fn is_paid_in_full(earned: Earnings, town: Town, day: Day, contract: Contract) -> Bool {
+  earned.client == contract.client and every site: Site {
+    every id in 0..town.wall(site).sheets.size {
+      if town.wall(site).has_up(id, :player, contract.client) {
+        reading = read_sheet(town.wall(site), id, site, day)
+        any paid in earned.walls {
+          paid.site == site
+            and paid.pay >= reading.pay(contract.rate)
+            and paid.most_readers >= reading.readers
+        }
+      }
+    }
+  }
+}
+
 pub fn earnings(town: Town, day: Day, contract: Contract) -> Earnings {
   claim is_earned(result, town)
+  claim is_paid_in_full(result, town, day, contract)
 
   // No wall is left out, and none is counted twice.
   claim every site: Site {
@@ -171,6 +198,11 @@ pub fn earnings(town: Town, day: Day, contract: Contract) -> Earnings {
   walls = Site.all.filter_map(site => {
     takings(town.wall(site), site, day, contract.client, contract.rate)
   })
+
+  // This step saves a long search for the first claim.
+  prove every paid in walls {
+    takings(town.wall(paid.site), paid.site, day, contract.client, contract.rate) == paid
+  }
 
   Earnings { client: contract.client, walls }
 }
@@ -232,10 +264,18 @@ pub fn Game.tonight(self) -> Night {
 pub fn Game.pass_night(edit self) -> Morning {
   require @ending() is none
   claim @till == old @till + result.account.balance()
+  claim result.account.wages == 300
   claim result.account.materials == (old @cart).price(old @day) and @cart.jobs.is_empty()
 
   // A wall only pays if the name shows there as the player sees it in the morning.
   claim every earned in result.account.earnings { is_earned(earned, @town) }
+
+  // Every contract is paid once, on its own terms, for all that the morning's crowds could read.
+  claim result.account.earnings.size == (old @book).signed.size
+  claim every at, contract in (old @book).signed {
+    result.account.earnings[at] == earnings(@town, @day, contract)
+      and is_paid_in_full(result.account.earnings[at], @town, @day, contract)
+  }
 
   // The morning's walls are those of dawn, and no sheet on them has been moved or reprinted.
   claim @day == old @day + 1 and @town == (old self).tonight().dawn

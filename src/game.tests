@@ -48,6 +48,23 @@ test "a contract pays through its last morning, and its posters earn nothing aft
   expect game.pass_night().account.earnings.is_empty()
 }
 
+test "a morning pays the rate that was signed, however high" {
+  var game = Game(1), rng = random.new(1)
+
+  // The best offer of the month is a candidate's 81p, on day 28.
+  while not game.book.offers.any(offer => offer.client is :hobb and offer.rate == 81) {
+    game.book.renew_offers(edit rng, 28, 9)
+  }
+
+  _ = game.accept(:hobb)
+
+  // The top rows are out of Grubb's reach, and 240 of the market's 600 read a small poster there.
+  game.town = Town()
+  game.post(:market, small(:hobb, 0, 0), :plain)
+  earned = game.pass_night().account.earnings[0]
+  expect earned.readers() == 240 and earned.pay() == 240 * 81 / 100
+}
+
 data Order { pick: u8, site: Site, place: AnyPlacement, paste: Paste, is_tear: Bool }
 
 fn Game.try_order(edit self, order: Order) {
