@@ -49,6 +49,17 @@ fn roll_offer(edit rng: random.Rng, client: Client, day: Day) -> Contract {
 pub type NoDeal = no_offer(Client) | already_serving(Client)
 
 pub type Book { pub readonly offers: List<Contract> = [], pub readonly signed: List<Contract> = [] }
+  // No client has two contracts or offers, so no poster is paid for or counted twice.
+  claim has_no_client_twice(@signed) and has_no_client_twice(@offers)
+  claim every offer in @offers {
+    offer.readers == 0 and every contract in @signed { contract.client != offer.client }
+  }
+
+pub spec fn has_no_client_twice(contracts: [Contract]) -> Bool {
+  every at, contract in contracts {
+    every earlier in 0..at { contracts[earlier].client != contract.client }
+  }
+}
 
 pub fn Book.new() -> Book { Book {} }
 
@@ -59,11 +70,25 @@ pub fn Book.contract_for(self, client: Client) -> Contract? {
 // Offers last for one day. Nobody makes one on the eve of the poll, or while they're under
 // contract.
 pub fn Book.renew_offers(edit self, edit rng: random.Rng, day: Day, count: Size) {
+  claim @signed == old @signed
+
   @offers.clear()
   if day >= polling_day - 1 { return }
 
   free = paying_clients.filter(client => @contract_for(client) is none)
-  for client in rng.sample(free, min(count, free.size)) {
+  prove every j in 0..free.size {
+    every i in 0..j { free[i] != free[j] }
+  }
+
+  chosen = rng.sample(free, min(count, free.size))
+  prove every j in 0..chosen.size {
+    every i in 0..j { chosen[i] != chosen[j] }
+  }
+
+  for done, client in chosen {
+    invariant @offers.size == done
+    invariant every at, offer in @offers { offer.client == chosen[at] and offer.readers == 0 }
+
     @offers.push(roll_offer(edit rng, client, day))
   }
 }
@@ -77,6 +102,11 @@ pub fn Book.objector_to(self, client: Client) -> Client? {
 pub fn Book.accept(edit self, client: Client) -> Contract {
   claim if fails { self == old self }
 
+  // What's signed is just what was offered.
+  claim if succeeds {
+    result.client == client and (old @offers).has(result) and @signed == old @signed + [result]
+  }
+
   at = @offers.find_where(offer => offer.client == client) else fail NoDeal.no_offer(client)
   if @objector_to(client) is some(objector) { fail NoDeal.already_serving(objector) }
 
@@ -86,6 +116,13 @@ pub fn Book.accept(edit self, client: Client) -> Contract {
 }
 
 pub fn Book.add_readers(edit self, client: Client, readers: Size) {
+  claim @offers == old @offers and @signed.size == (old @signed).size
+  claim every at, contract in old @signed {
+    @signed[at] == Contract { ..contract, readers: @signed[at].readers }
+      and @signed[at].readers
+        == contract.readers + if contract.client == client { readers } else { 0 }
+  }
+
   for edit contract in @signed {
     if contract.client == client { contract.readers += readers }
   }
@@ -93,6 +130,9 @@ pub fn Book.add_readers(edit self, client: Client, readers: Size) {
 
 // Removes the contracts whose last morning this is, and returns them.
 pub fn Book.close(edit self, day: Day) -> List<Contract> {
+  claim result == (old @signed).filter(contract => contract.last_day <= day)
+  claim @signed == (old @signed).filter(contract => contract.last_day > day)
+
   ended = @signed.filter(contract => contract.last_day <= day)
   @signed.retain(contract => contract.last_day > day)
   ended

@@ -119,6 +119,9 @@ pub fn Game.planned_town(self) -> Town {
 
 pub fn Game.accept(edit self, client: Client) -> Contract {
   claim if fails { self == old self }
+  claim if succeeds {
+    (old @book).offers.has(result) and @book.signed == (old @book).signed + [result]
+  }
 
   @book.accept(client)
 }
@@ -207,6 +210,12 @@ pub fn earnings(town: Town, day: Day, contract: Contract) -> Earnings {
   Earnings { client: contract.client, walls }
 }
 
+// A contract has gained one morning's readers, and its terms are as they were.
+pub spec fn is_credited(before: Contract, after: Contract, earned: Earnings) -> Bool {
+  after == Contract { ..before, readers: after.readers }
+    and after.readers == before.readers + earned.walls.sum(wall => wall.most_readers)
+}
+
 // The player's crew goes out first, then the rivals, then the rain falls.
 pub fn Game.tonight(self) -> Night {
   require @day < polling_day
@@ -277,6 +286,14 @@ pub fn Game.pass_night(edit self) -> Morning {
       and is_paid_in_full(result.account.earnings[at], @town, @day, contract)
   }
 
+  // Each promise gains its readers. Its stake is settled on its last morning, and then it's gone.
+  claim @book.signed.size + result.account.closed.size == (old @book).signed.size
+  claim every at, contract in (old @book).signed {
+    any credited in if contract.last_day <= @day { result.account.closed } else { @book.signed } {
+      is_credited(contract, credited, result.account.earnings[at])
+    }
+  }
+
   // The morning's walls are those of dawn, and no sheet on them has been moved or reprinted.
   claim @day == old @day + 1 and @town == (old self).tonight().dawn
   claim every site: Site { @town.wall(site).keeps_sheets_of((old @town).wall(site)) }
@@ -293,7 +310,17 @@ pub fn Game.pass_night(edit self) -> Morning {
   @day += 1
 
   all_earnings = @book.signed.map(contract => earnings(@town, @day, contract))
-  for earned in all_earnings {
+  spec signed = @book.signed
+  for done, earned in all_earnings {
+    invariant @book.signed.size == signed.size
+    invariant every at, contract in signed {
+      if at < done {
+        is_credited(contract, @book.signed[at], all_earnings[at])
+      } else {
+        @book.signed[at] == contract
+      }
+    }
+
     @book.add_readers(earned.client, earned.readers())
     @election.note_pay(earned.client, earned.pay())
   }
