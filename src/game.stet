@@ -3,7 +3,7 @@ import random
 import ./cart { Cart, Job, Paste, is_work_done }
 import ./clients { Client }
 import ./contracts { Book, Contract }
-import ./election { Election }
+import ./election { Election, Standing, readers_in_town }
 import ./news { News, gather_news }
 import ./poster { Crew, Spot }
 import ./reading { Takings, read_sheet, shows_players_name, takings }
@@ -80,6 +80,8 @@ pub type Game {
   claim every method except [pass_night] { self == Game { ..old self, book: @book, cart: @cart } }
 
 pub fn Game.new(seed: Int) -> Game {
+  claim result.day == 1 and result.till == 3000 and result.election == Election()
+
   var weather_dice = dice(seed, :weather, 1), town_dice = dice(seed, :old_campaigns, 1)
   var offer_dice = dice(seed, :offers, 1), book = Book()
   book.renew_offers(edit offer_dice, 1, 3)
@@ -210,6 +212,14 @@ pub fn earnings(town: Town, day: Day, contract: Contract) -> Earnings {
   Earnings { client: contract.client, walls }
 }
 
+pub spec fn paid_by(client: Client, all_earnings: [Earnings]) -> Int {
+  all_earnings.sum(earned => if earned.client == client {
+    earned.walls.sum(wall => wall.pay)
+  } else {
+    0
+  })
+}
+
 // A contract has gained one morning's readers, and its terms are as they were.
 pub spec fn is_credited(before: Contract, after: Contract, earned: Earnings) -> Bool {
   after == Contract { ..before, readers: after.readers }
@@ -276,6 +286,14 @@ pub fn Game.pass_night(edit self) -> Morning {
   claim result.account.wages == 300
   claim result.account.materials == (old @cart).price(old @day) and @cart.jobs.is_empty()
 
+  // The morning's walls are those of dawn, and no sheet on them has been moved or reprinted.
+  claim @day == old @day + 1 and @town == (old self).tonight().dawn
+  claim every site: Site { @town.wall(site).keeps_sheets_of((old @town).wall(site)) }
+
+  // The forecast is never wrong, whether for tonight or for the nights after.
+  claim result.news.weather == (old self).forecast()[0]
+  claim (old self).forecast()[1..].is_prefix_of(@forecast())
+
   // A wall only pays if the name shows there as the player sees it in the morning.
   claim every earned in result.account.earnings { is_earned(earned, @town) }
 
@@ -294,13 +312,23 @@ pub fn Game.pass_night(edit self) -> Morning {
     }
   }
 
-  // The morning's walls are those of dawn, and no sheet on them has been moved or reprinted.
-  claim @day == old @day + 1 and @town == (old self).tonight().dawn
-  claim every site: Site { @town.wall(site).keeps_sheets_of((old @town).wall(site)) }
+  // The election counts what the same crowds read, and notes what each candidate has paid.
+  claim @election.standings.size == (old @election).standings.size
+  claim every at, before in (old @election).standings {
+    after = @election.standings[at]
+    after.candidate == before.candidate
+      and after.readers == before.readers + readers_in_town(before.candidate, @town, @day)
+      and after.paid == before.paid + paid_by(before.candidate, result.account.earnings)
+  }
 
-  // The forecast is never wrong, whether for tonight or for the nights after.
-  claim result.news.weather == (old self).forecast()[0]
-  claim (old self).forecast()[1..].is_prefix_of(@forecast())
+  // The winner pays all of that again on polling day, and there are no thanks before.
+  claim if @day == polling_day {
+    any winner in @election.standings {
+      @election.is_leader(winner) and result.account.gratuity == winner.paid
+    }
+  } else {
+    result.account.gratuity == 0
+  }
 
   night = @tonight()
   materials = @cart.price(@day)
@@ -310,7 +338,14 @@ pub fn Game.pass_night(edit self) -> Morning {
   @day += 1
 
   all_earnings = @book.signed.map(contract => earnings(@town, @day, contract))
+
+  // This step saves a long search.
+  prove every at, contract in @book.signed {
+    all_earnings[at] == earnings(@town, @day, contract) and is_earned(all_earnings[at], @town)
+  }
+
   spec signed = @book.signed
+  spec standings = @election.standings
   for done, earned in all_earnings {
     invariant @book.signed.size == signed.size
     invariant every at, contract in signed {
@@ -319,6 +354,13 @@ pub fn Game.pass_night(edit self) -> Morning {
       } else {
         @book.signed[at] == contract
       }
+    }
+
+    invariant @election.standings.size == standings.size
+    invariant every at, before in standings {
+      after = @election.standings[at]
+      after == Standing { ..before, paid: after.paid }
+        and after.paid == before.paid + paid_by(before.candidate, all_earnings[..done])
     }
 
     @book.add_readers(earned.client, earned.readers())

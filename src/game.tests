@@ -1,6 +1,6 @@
 import ./picture { wall_row }
 import ./poster { Crew }
-import ./reading { read_sheet }
+import ./reading { is_name_legible, read_sheet }
 import ./samples { AnyPlacement, big, pasted_by, small }
 
 fn game_with_a_client(seed: Int) -> (Game, Contract) {
@@ -207,6 +207,31 @@ test "on every night of the month, each rival crew pastes its share and no more"
   }
 
   expect game.ending() == :polling_day
+}
+
+test "the election counts the morning's walls, and the thanks are what the winner paid" {
+  var game = Game(1), rng = random.new(1)
+  game.book.renew_offers(edit rng, 28, 9)
+  rate = game.accept(:astor).rate
+  game.day = 29
+  game.nights[28] = :downpour
+
+  // The rain takes Quill's poster before anyone reads it, and uncovers Astor's.
+  game.town = Town()
+  for site in Site.all {
+    game.town.wall(site).paste(small(:astor, 0, 0), 6)
+    game.town.wall(site).paste(small(:quill, 0, 0, :pym), 1)
+  }
+
+  account = game.pass_night().account
+
+  // A rival's new sheet hides one of the six names.
+  showing = Site.all.filter(site => is_name_legible(game.town.wall(site), 0))
+  expect showing.size == 5
+  readers = showing.map(site => [180, 240, 280, 100, 60, 60][Int(site)])
+  winner = game.election.ranking()[0]
+  expect (winner.candidate, winner.readers) == (:astor, readers.sum())
+  expect account.gratuity == readers.sum(count => count * rate / 100)
 }
 
 test "the month ends on day 30, when the winner pays again" {
