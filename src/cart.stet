@@ -124,6 +124,8 @@ pub fn Cart.do_jobs(self, edit town: Town) {
     is_work_done((old town).wall(site), town.wall(site), site, @jobs)
   }
 
+  claim if @jobs.is_empty() { town == old town }
+
   for done, job in @jobs {
     invariant every site: Site {
       is_work_done((old town).wall(site), town.wall(site), site, @jobs[..done])

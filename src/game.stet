@@ -114,6 +114,8 @@ pub fn Game.planned_town(self) -> Town {
     is_work_done(@town.wall(site), result.wall(site), site, @cart.jobs)
   }
 
+  claim if @cart.jobs.is_empty() { result == @town }
+
   var town = @town
   @cart.do_jobs(edit town)
   town

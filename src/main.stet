@@ -12,6 +12,8 @@ data Options {
 Options is cli.Cli { seed as "--seed N" }
 
 fn print_lines(lines: [Text]) {
+  claim io.printed() == lines.flat_map(line => "{line}\n".bytes)
+
   for line in lines { Console.print(line) }
 }
 

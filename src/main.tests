@@ -24,3 +24,14 @@ test "a game's number repeats it" with scenarios {
     expect run_command("--seed soon").exit_code == 2
   })
 }
+
+test "the screen is the opening and then each reply, with nothing left out" with scenarios {
+  typed = ["accept crowne", "post crowne chapel a1", "dance", "", "look", "go", "quit"]
+  var game = Game(1)
+  var lines = session.opening(game)
+  for line in typed { lines += session.answer(edit game, line).lines }
+
+  with_tool(() => {
+    expect run_command("--seed 1", input: typed.join("\n")).stdout == lines.join("\n") + "\n"
+  })
+}

@@ -73,6 +73,8 @@ pub spec fn left_of(site: Site) -> Int {
 }
 
 pub spec fn shows_town(lines: [Text], top: Int, town: Town, day: Day) -> Bool {
+  opaque
+
   every site: Site {
     shows_site(lines, top + top_of(site), left_of(site), town, site, day)
   }

@@ -6,7 +6,9 @@ import ./contracts { NoDeal }
 import ./foreman { foremans_choice }
 import ./game { Ending, Game, Refusal, opening_till }
 import ./news { news_lines }
-import ./picture { site_picture, spot_name, town_picture }
+import ./picture {
+  shows_site, shows_town, site_picture, site_stays_shown, spot_name, town_picture, town_stays_shown,
+}
 import ./poster { Poster, Spot }
 import ./reports { account_lines, book_lines, cart_line, forecast_line, money, poll_line }
 import ./survey { survey_lines }
@@ -17,9 +19,16 @@ const rules_text: Str = embed "rules.txt"
 
 pub data Reply { lines: List<Text>, is_last: Bool = false }
 
-fn paragraphs(parts: [List<Text>]) -> List<Text> { parts.join([""]) }
+fn paragraphs(parts: [List<Text>]) -> List<Text> {
+  claim if parts.size >= 1 { parts[0].is_prefix_of(result) }
+  claim if parts.size >= 2 { (parts[0] + [""] + parts[1]).is_prefix_of(result) }
+
+  parts.join([""])
+}
 
 fn heading(day: Day) -> List<Text> {
+  claim result.size == 2
+
   countdown = if day == polling_day {
     "polling day"
   } else {
@@ -33,8 +42,12 @@ fn heading(day: Day) -> List<Text> {
 fn crowd_day(game: Game) -> Day { min(game.day + 1, polling_day) }
 
 fn walls_lines(game: Game) -> List<Text> {
-  lines: List<Text> = ["The walls, with {weekday_name(crowd_day(game))}'s crowds:"]
-  lines + town_picture(game.planned_town(), crowd_day(game))
+  claim shows_town(result, 1, game.planned_town(), crowd_day(game))
+
+  caption: List<Text> = ["The walls, with {weekday_name(crowd_day(game))}'s crowds:"]
+  walls = town_picture(game.planned_town(), crowd_day(game))
+  proof town_stays_shown(walls, caption + walls, 1, 0, game.planned_town(), crowd_day(game))
+  caption + walls
 }
 
 fn agenda(game: Game) -> List<Text> {
@@ -42,6 +55,8 @@ fn agenda(game: Game) -> List<Text> {
 }
 
 pub fn opening(game: Game) -> List<Text> {
+  claim shows_town(result, 7, game.planned_town(), crowd_day(game))
+
   var lines: List<Text> = [
     "PASTE AND PAPER (game {game.seed})",
     "It's election month, and you have a cart, a crew and {money(game.till)}. Paste up your",
@@ -52,6 +67,8 @@ pub fn opening(game: Game) -> List<Text> {
   lines.push(
     "Try \"accept {client}\", \"post {client} market d1\" and \"go\", or ask for \"help\"."
   )
+  prove walls_lines(game).is_prefix_of(lines[6..])
+  proof town_stays_shown(walls_lines(game), lines, 6, 1, game.planned_town(), crowd_day(game))
   lines
 }
 
@@ -84,6 +101,9 @@ fn ending_lines(game: Game, ending: Ending) -> List<Text> {
 }
 
 fn go(edit game: Game) -> Reply {
+  // The walls on the screen are the very ones that the morning paid for.
+  claim shows_town(result.lines, 4, game.town, crowd_day(game))
+
   morning = game.pass_night()
   lines = paragraphs([
     heading(game.day),
@@ -91,13 +111,26 @@ fn go(edit game: Game) -> Reply {
     news_lines(morning.news),
     account_lines(morning.account, game.till),
   ])
-  ending = game.ending() else return Reply { lines: paragraphs([lines, agenda(game)]) }
-  Reply { lines: paragraphs([lines, ending_lines(game, ending)]), is_last: true }
+  closing = if game.ending() is some(ending) { ending_lines(game, ending) } else { agenda(game) }
+  screen = paragraphs([lines, closing])
+  prove game.planned_town() == game.town
+  prove walls_lines(game).is_prefix_of(screen[3..])
+  proof town_stays_shown(walls_lines(game), screen, 3, 1, game.town, crowd_day(game))
+  Reply { lines: screen, is_last: game.ending() is not none }
 }
 
-// Shows a wall as the crew will leave it.
+// The lines begin with a wall as the crew will leave it.
+spec fn previews(lines: [Text], game: Game, site: Site) -> Bool {
+  shows_site(lines, 0, 0, game.planned_town(), site, crowd_day(game))
+}
+
 fn preview(game: Game, site: Site) -> List<Text> {
-  site_picture(game.planned_town(), site, crowd_day(game)) + [cart_line(game)]
+  claim previews(result, game, site)
+
+  wall = site_picture(game.planned_town(), site, crowd_day(game))
+  status = cart_line(game)
+  proof site_stays_shown(wall, wall + [status], 0, 0, 0, game.planned_town(), site, crowd_day(game))
+  wall + [status]
 }
 
 fn accept(edit game: Game, client: Client) -> List<Text> {
@@ -118,8 +151,21 @@ fn post(edit game: Game, posting: Posting) -> List<Text> {
   preview(game, posting.site)
 }
 
+// Whether a reply has the walls that a command should show, given the game before and after it.
+spec fn shows_its_walls(lines: [Text], command: Command, before: Game, after: Game) -> Bool {
+  match command {
+    :go => shows_town(lines, 4, after.town, crowd_day(after))
+    :look(none) => shows_town(lines, 1, after.planned_town(), crowd_day(after))
+    :look(some(site)) | :tear(site, _) => previews(lines, after, site)
+    :post(posting) => previews(lines, after, posting.site)
+    :undo => before.cart.jobs.last() is not some(job) or previews(lines, after, job.site())
+    :accept(_) | :contracts | :rules | :help | :quit => true
+  }
+}
+
 fn obey(edit game: Game, command: Command) -> Reply {
   claim if fails { game == old game }
+  claim if succeeds { shows_its_walls(result.lines, command, old game, game) }
 
   // Nothing but sending the crew out costs money, or changes a wall.
   claim if command is not :go {
@@ -190,6 +236,12 @@ table shortage_text(shortage: Shortage) -> Str {
 }
 
 pub fn answer(edit game: Game, line: Str) -> Reply {
+  // Unless the line is refused, which changes nothing, the reply has the walls that were asked for.
+  claim if parse_command(line) returns some(command) {
+    shows_its_walls(result.lines, command, old game, game)
+      or (command is :post(_) | :tear(_, _) and game == old game)
+  }
+
   {
     command = parse_command(line) else return Reply { lines: [] }
     obey(edit game, command)

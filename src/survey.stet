@@ -1,5 +1,7 @@
 // A close look at one wall: how thick it is, and what holds the player's posters up.
-import ./picture { labeled_row, ruler, side_by_side, site_picture, spot_name }
+import ./picture {
+  labeled_row, ruler, shows_site, side_by_side, site_picture, site_stays_shown, spot_name,
+}
 import ./poster { Spot }
 import ./reading { is_name_legible }
 import ./town { Day, Site, Town }
@@ -40,8 +42,12 @@ fn sheet_line(wall: Wall, id: Int) -> Text {
 }
 
 pub fn survey_lines(town: Town, site: Site, day: Day) -> List<Text> {
+  claim shows_site(result, 0, 0, town, site, day)
+
   wall = town.wall(site)
   var lines = side_by_side(site_picture(town, site, day), layers_picture(wall))
+  spec pictures = lines
+  prove shows_site(pictures, 0, 0, town, site, day)
   for id, sheet in wall.sheets {
     if sheet.is_up() and sheet.placement.poster.crew is :player { lines.push(sheet_line(wall, id)) }
   }
@@ -50,5 +56,6 @@ pub fn survey_lines(town: Town, site: Site, day: Day) -> List<Text> {
   weekend =
     "{site.on_saturday.with_commas()} on Saturdays and {site.on_sunday.with_commas()} on Sundays"
   lines.push("The crowd is {weekday} on weekdays, {weekend}.")
+  proof site_stays_shown(pictures, lines, 0, 0, 0, town, site, day)
   lines
 }
