@@ -1,6 +1,9 @@
 // Whole months, played by typing at the game and checked against what it prints.
+import ./cart { Paste }
 import ./game { Game, earnings }
-import ./samples { pasted_by }
+import ./picture { spot_name }
+import ./referee { Referee }
+import ./samples { AnyPlacement, pasted_by }
 import ./session { answer }
 import ./town { Site }
 
@@ -61,6 +64,56 @@ test "steady work sees out the month in profit, and every morning's account adds
   }
 
   expect till > 3000 and game.book.signed.is_empty()
+}
+
+// Returns the morning's screen, once the referee has checked it.
+fn refereed_night(edit game: Game, edit referee: Referee) -> List<Text> {
+  referee.see_off(game)
+  screen = answer(edit game, "go").lines
+  referee.check_morning(screen, game)
+  screen
+}
+
+test "a month's walls, pay, stakes and election are all as the printed rules say" {
+  set_time_limit(120s)
+  var game = Game(each(1, 2, 3)), referee = Referee(), screens = List<Text>()
+  for _ in 2..=30 {
+    plan_night(edit game)
+    screens += refereed_night(edit game, edit referee)
+  }
+
+  for event in ["covered", "Part of the message", "Stake won", "mayor's thanks"] {
+    expect screens.any(line => line.contains(event))
+  }
+}
+
+type Order = post(u8, Site, AnyPlacement, Paste) | tear(Site, AnyPlacement) | undo
+
+fn typed(order: Order, game: Game) -> Text {
+  match order {
+    :post(pick, site, place, paste) => {
+      signed = game.book.signed
+      client = if signed.is_empty() { place.client } else { signed[Int(pick) % signed.size].client }
+      spot = spot_name(place.placement().corner)
+      "post {client.name} {site.name} {spot} {place.format.name} {paste.name}"
+    }
+    :tear(site, place) => "tear {site.name} {spot_name(place.placement().corner)}"
+    :undo => "undo"
+  }
+}
+
+test "whatever is typed, each morning is as the printed rules say" (
+  seed: Int,
+  nights: [[Order; 6]; 8],
+) {
+  set_time_limit(120s)
+  var game = Game(seed), referee = Referee()
+  for orders in nights {
+    if game.ending() is not none { break }
+    _ = answer(edit game, "accept {game.book.offers[0].client.name}")
+    for order in orders { _ = answer(edit game, typed(order, game)) }
+    _ = refereed_night(edit game, edit referee)
+  }
 }
 
 test "Grubb takes on one hand for day 15, and no other for polling day" {
