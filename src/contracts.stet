@@ -51,6 +51,8 @@ pub type NoDeal = no_offer(Client) | already_serving(Client)
 pub type Book { pub readonly offers: List<Contract> = [], pub readonly signed: List<Contract> = [] }
   // No client has two contracts or offers, so no poster is paid for or counted twice.
   claim has_no_client_twice(@signed) and has_no_client_twice(@offers)
+  // The player works for one candidate at a time.
+  claim @signed.count(contract => contract.client.trade is :candidate) <= 1
   claim every offer in @offers {
     offer.readers == 0 and every contract in @signed { contract.client != offer.client }
   }
@@ -101,6 +103,12 @@ pub fn Book.objector_to(self, client: Client) -> Client? {
 
 pub fn Book.accept(edit self, client: Client) -> Contract {
   claim if fails { self == old self }
+
+  // An offer is only refused if it's a second candidate's.
+  claim succeeds
+    == ((old @offers).any(offer => offer.client == client)
+      and not (client.trade is :candidate
+        and (old @signed).any(contract => contract.client.trade is :candidate)))
 
   // What's signed is just what was offered.
   claim if succeeds {

@@ -98,6 +98,10 @@ pub fn Game.new(seed: Int) -> Game {
 }
 
 pub fn Game.ending(self) -> Ending? {
+  // A debt is bankruptcy, even on polling day.
+  claim (result is some(:bankrupt)) == (@till < 0)
+  claim (result is none) == (@till >= 0 and @day < 30)
+
   if @till < 0 { :bankrupt } else if @day == polling_day { :polling_day } else { none }
 }
 
@@ -134,7 +138,7 @@ pub fn Game.post(edit self, site: Site, placement: Placement, paste: Paste) {
   require placement.poster.crew is :player
   claim if fails { self == old self }
   claim if succeeds {
-    @cart.jobs == old @cart.jobs + [:post(site, placement, paste)]
+    @cart.jobs == old @cart.jobs + [:post(site, placement, paste)] and @cart.price(@day) <= @till
   }
 
   claim @book == old @book

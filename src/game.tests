@@ -1,6 +1,8 @@
+import ./cart
 import ./picture { wall_row }
 import ./poster { Crew }
 import ./reading { is_name_legible, read_sheet }
+import ./reports
 import ./samples { AnyPlacement, big, pasted_by, small }
 
 fn game_with_a_client(seed: Int) -> (Game, Contract) {
@@ -26,6 +28,33 @@ test "an order that's taken back changes nothing" (seed: Int) {
   expect game.town == start.town and game.planned_town() != start.town
   _ = game.undo()
   expect game == start
+}
+
+test "a post has to be paid for from the till, at the day's prices" {
+  (start, contract) = game_with_a_client(1)
+  var game = copy start
+  game.day = 28
+  game.till = 94
+  expect game.post(:park, small(contract.client, 0, 0), :plain) fails cart.Shortage.money
+  game.till = 95
+  game.post(:park, small(contract.client, 0, 0), :plain)
+  expect reports.cart_line(game).ends_with("Spending £0.95 of £0.95.")
+}
+
+test "there are three new offers on day 1, then two a day, and none on the last two days" (
+  seed: Int,
+) {
+  var game = Game(seed), seen = Set<List<Client>>()
+  game.till = 100_000
+  expect game.book.offers.size == 3
+  for day in 2..=30 {
+    _ = game.pass_night()
+    expect game.book.offers.size == if day <= 28 { 2 } else { 0 }
+    seen.add(game.book.offers.map(offer => offer.client))
+  }
+
+  // The same dice every day would bring the same clients.
+  expect seen.size > 2
 }
 
 test "an idle business pays wages until it's bankrupt" {
