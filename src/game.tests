@@ -4,6 +4,7 @@ import ./poster { Crew }
 import ./reading { is_name_legible, read_sheet }
 import ./reports
 import ./samples { AnyPlacement, big, pasted_by, small }
+import ./wall { Wall }
 
 fn game_with_a_client(seed: Int) -> (Game, Contract) {
   var game = Game(seed)
@@ -174,6 +175,45 @@ test "whatever the orders, a stake is settled on each wall's most-read poster of
   }
 }
 
+// The news of the player's names on one wall, without saying who covered them.
+fn name_changes(dusk: Wall, dawn: Wall, clients: [Client]) -> List<(Client, Text)> {
+  var changes = List<(Client, Text)>()
+  for id, sheet in dusk.sheets {
+    poster = sheet.placement.poster
+    if poster.crew is not :player or not clients.has(poster.client) { continue }
+    match (is_name_legible(dusk, id), is_name_legible(dawn, id), dawn.sheets[id].is_up()) {
+      (true, false, true) => changes.push((poster.client, "covered"))
+      (true, false, false) => changes.push((poster.client, "fell"))
+      (false, true, _) => changes.push((poster.client, "uncovered"))
+      else => {}
+    }
+  }
+
+  changes
+}
+
+test "the news tells of each paying name that went or came back after my crew left" (
+  seed: Int,
+  site: Site,
+  nights: [[Order; 3]; 8],
+) {
+  var game = Game(seed)
+  game.till = 100_000
+  for orders in nights {
+    for order in orders { game.try_order(Order { ..order, site }) }
+    (dusk, clients) = (game.planned_town(), game.clients())
+    news = game.pass_night().news
+    told = news.changes.filter(entry => entry.0 == site).flat_map(entry => entry.1)
+    expect name_changes(dusk.wall(site), game.town.wall(site), clients)
+      == told.filter_map(change => match change {
+        :covered(client, _) => some((client, Text("covered")))
+        :fell(client) => some((client, Text("fell")))
+        :uncovered(client) => some((client, Text("uncovered")))
+        :resurfaced(_) => none
+      })
+  }
+}
+
 test "covering a name of the Snipes' is paid back the same night" {
   (start, contract) = game_with_a_client(1)
   var game = copy start
@@ -201,6 +241,9 @@ test "each spoiled name of the Snipes' costs one of mine, for as long as any sho
   game = start
   game.town = Town()
   game.town.wall(:park).paste(small(:hobb, 0, 0, :snipe), 6)
+
+  // A name that nobody pays me for isn't worth their paper.
+  for site in Site.all { game.town.wall(site).paste(small(:jumbo, 21, 0), 6) }
   game.tear(:park, Spot { column: 0, row: 0 })
   expect game.pass_night().news.revenges == 0
 }

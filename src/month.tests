@@ -6,6 +6,7 @@ import ./referee { Referee }
 import ./samples { AnyPlacement, pasted_by }
 import ./session { answer }
 import ./town { Site }
+import ./weather { Weather }
 
 // The last amount on a line, in pence.
 fn amount_on(line: Str) -> Int {
@@ -85,6 +86,25 @@ test "a month's walls, pay, stakes and election are all as the printed rules say
   for event in ["covered", "Part of the message", "Stake won", "mayor's thanks"] {
     expect screens.any(line => line.contains(event))
   }
+}
+
+test "every forecast that's printed comes true in the news" {
+  var game = Game(each(1, 2, 3)), forecasts = List<List<Text>>(), nights = List<Text>()
+  var screen = answer(edit game, "contracts").lines
+  for _ in 2..=30 {
+    forecast = screen.first_where(line => line.starts_with("Tonight: ")) else panic("no forecast")
+    forecasts.push(
+      forecast.replace("Tonight: ", "").replace(".", "").split_text(", then ").map(word => "{word}")
+    )
+    plan_night(edit game)
+    screen = answer(edit game, "go").lines
+    report = screen[(screen.find("LAST NIGHT") else panic("no news")) + 1]
+    nights.extend(
+      Weather.all.map(weather => "{weather.name}").filter(name => report.contains(name))
+    )
+  }
+
+  for day, forecast in forecasts { expect forecast == nights[day..].first_items(3) }
 }
 
 type Order = post(u8, Site, AnyPlacement, Paste) | tear(Site, AnyPlacement) | undo

@@ -29,3 +29,8 @@ test "a quiet night is one line" {
   expect news_lines(gather_news(Town(), Town(), [], :drizzle, 0))[1..]
     == ["  Everything held in the drizzle."]
 }
+
+test "a downpour that brings nothing down is still a downpour" {
+  expect news_lines(gather_news(Town(), Town(), [], :downpour, 0))[1..]
+    == ["  Everything held in the downpour."]
+}

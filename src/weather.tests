@@ -41,3 +41,9 @@ test "each week has one downpour and two drizzles" (seed: Int) {
     expect week.count(night => night is :drizzle) == 2
   }
 }
+
+test "a week's downpour can come on any night" {
+  var rng = random.new(1)
+  weeks = roll_weather(edit rng, 700)
+  expect Set.of(weeks.chunks(7).map(week => week.find(:downpour))).size == 7
+}
