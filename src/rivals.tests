@@ -1,5 +1,5 @@
 import ./reading { is_name_legible }
-import ./samples { AnyPlacement, small, wall_of }
+import ./samples { AnyPlacement, crowded_wall, small, spoiled_by, wall_of }
 
 test "Grubb never touches the top three rows" (seed: Int, day: Day) {
   var rng = random.new(seed), town = Town()
@@ -14,6 +14,35 @@ test "Miss Pym spares a name when there's room elsewhere" (seed: Int) {
   town.wall(:park) = wall_of([small(:hobb, 2, 3)])
   pym_pastes(edit rng, edit town, :park)
   expect town.wall(:park).sheets.size == 2 and is_name_legible(town.wall(:park), 0)
+}
+
+test "Miss Pym covers as few of this year's names as she can, whoever's they are" (
+  seed: Int,
+  choices: [AnyPlacement; 6],
+) {
+  var rng = random.new(seed), town = Town()
+  town.wall(:park) = crowded_wall(choices)
+  names = town.wall(:park).sheets
+    .filter(sheet => sheet.placement.poster.crew is not :bygone)
+    .map(sheet => sheet.placement.name_strip())
+  pym_pastes(edit rng, edit town, :park)
+  hers = town.wall(:park).sheets[6].placement
+  expect placements_of(hers.poster)
+    .all(other => spoiled_by(other, names) >= spoiled_by(hers, names))
+}
+
+test "Grubb follows the morning's crowds" {
+  (day, busy, quiet) = each((7, Site.chapel, Site.docks), (8, Site.station, Site.chapel))
+  var rng = random.new(1), visits = [0; 6]
+  for _ in 0..200 {
+    var town = Town()
+    make_rounds(edit rng, edit town, day)
+    for at, site in Site.all {
+      visits[at] += town.wall(site).sheets.count(sheet => sheet.placement.poster.crew is :grubb)
+    }
+  }
+
+  expect visits[Int(busy)] > 2 * visits[Int(quiet)]
 }
 
 test "the Snipes are insulted by losing a name, and not by losing a message" {

@@ -1,6 +1,6 @@
 // Shorthand for the tests' walls.
 import ./clients { Client }
-import ./poster { Crew, Format, Poster, Spot }
+import ./poster { Crew, Format, Poster, Spot, Strip }
 import ./town { Site, Town }
 import ./wall { Placement, Wall, wall_height, wall_width }
 
@@ -15,6 +15,31 @@ pub fn big(client: Client, column: Int, row: Int, crew: Crew = :player) -> Place
 pub fn wall_of(placements: [Placement]) -> Wall {
   var wall = Wall()
   for placement in placements { wall.paste(placement, 6) }
+  wall
+}
+
+// How many of the strips would lose a spot to a new poster.
+pub fn spoiled_by(placement: Placement, strips: [Strip]) -> Int {
+  strips.count(strip => any column in strip.left..strip.left + strip.width {
+    placement.covers(Spot { column, row: strip.row })
+  })
+}
+
+// Lays small posters two to a row, so that after six a new sheet has no room of its own.
+pub fn crowded_wall(choices: [AnyPlacement]) -> Wall {
+  var wall = Wall()
+  for at, choice in choices {
+    wall.paste(
+      AnyPlacement {
+        ..choice,
+        format: :small,
+        across: u8(at % 2 * 18) + choice.across % 4,
+        down: u8(at / 2 % 3 * 3),
+      }.placement(),
+      6,
+    )
+  }
+
   wall
 }
 

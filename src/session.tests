@@ -13,6 +13,18 @@ test "the opening's suggestion works" (seed: Int) {
   expect reply_to(edit game, [suggestion[5]]).contains("=== Day 2, Tuesday: 28 nights to the poll")
 }
 
+test "the terms that are printed are the terms that are signed" (seed: Int) {
+  var game = Game(seed)
+  offer = game.book.offers[0]
+  (title, promised) = (offer.client.title, offer.promised.with_commas())
+  rows = answer(edit game, "contracts").lines.map(line => line.words().list().join(" "))
+  terms = "{offer.rate}p day {offer.last_day} {promised} {money(offer.stake)}"
+  expect rows.has("{title}, {offer.client.trade.name} {terms}")
+  expect reply_to(edit game, ["accept {offer.client.name}"])
+    == "Signed. You've promised {title} {promised} readers by day {offer.last_day}."
+  expect game.book.signed == [offer]
+}
+
 test "a post shows the wall and what's left on the cart, and undo puts it back" {
   var game = Game(1)
   client = game.accept(game.book.offers[0].client).client.name
@@ -47,6 +59,11 @@ test "a refusal says why, and changes nothing" {
     ("post {client.name} park a1 big", "There isn't enough paper left on the cart for that."),
     ("post {client.name} park a1 thick", "There isn't enough paste left on the cart for that."),
     ("tear park a1", "The crew only has time to tear down one sheet a night."),
+    ("accept xavier", "There's no such client. \"contracts\" lists yours, and today's offers."),
+    ("look moon", "The walls are station, market, docks, tavern, park, chapel."),
+    ("tear park j1", "A spot is a row from A to I and a column from 1 to 36, such as d12."),
+    ("tear park", "Say it like this: tear WALL SPOT"),
+    ("tear market a1", "There's only brick there."),
     ("", ""),
   ]
   for (line, expected) in cases {
@@ -74,6 +91,18 @@ test "the foreman allows for posters that are still on the cart" {
   client = game.accept(game.book.offers[0].client).client
   shown = reply_to(edit game, ["post {client.name} park", "post {client.name} park"])
   expect shown.count(client.title) == 2 and shown.count(client.message) == 2
+}
+
+test "the foreman spares my other clients' posters too" {
+  var game = Game(2)
+  _ = reply_to(edit game, ["accept molar", "accept yankle"])
+  site = each(Site.all).name
+  shown = reply_to(edit game, [
+    "post molar {site} d1 big",
+    "post molar {site} g22",
+    "post yankle {site} big",
+  ])
+  expect shown.contains("M O L A R") and shown.contains(" MOLAR ") and shown.contains("Y A N K L E")
 }
 
 test "a promise counts the most-read poster on a wall, which may not be the one that pays" {

@@ -6,6 +6,18 @@ test "a poster fits up to each edge, and no further" {
   expect not small(:hobb, 0, each(-1, 7)).fits()
 }
 
+test "a poster can go at every place where it fits" {
+  expect placements_of(small(:hobb, 0, 0).poster).size == 22 * 7
+  expect placements_of(big(:hobb, 0, 0).poster).size == 18 * 5
+}
+
+test "a poster overlaps a name just when it covers one of its letters" {
+  name = small(:quill, 10, 3).name_strip()
+  for placement in placements_of(small(:hobb, 0, 0).poster) {
+    expect placement.overlaps(name) == placement.spots().any(spot => name.has(spot))
+  }
+}
+
 fn Wall.standing(self) -> List<Bool> { @sheets.map(sheet => sheet.is_up()) }
 
 test "sheets that are stuck only to a fallen one fall too, however many there are" {
