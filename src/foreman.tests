@@ -48,3 +48,8 @@ fn drawbacks(wall: Wall, paying: [Placement], choice: Placement) -> (Int, Int, B
     choice.spots().map(spot => Int(wall.layers_at(spot))).max() else 0,
   )
 }
+
+test "the foreman would rather paste on paper at eye level than on brick overhead" {
+  wall = wall_of([small(:molar, 10, 3, :grubb), small(:molar, 10, 6, :grubb)])
+  expect foremans_choice(wall, hobb_poster, [:hobb]).corner.row == 3
+}
