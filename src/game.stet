@@ -261,10 +261,7 @@ pub fn Game.tonight(self) -> Night {
   insults = rivals.insults(@town, dusk)
   var midnight = copy dusk, rival_dice = dice(@seed, :rivals, tomorrow), revenges = 0
   rivals.make_rounds(edit rival_dice, edit midnight, tomorrow)
-  spec after_rounds = midnight
   while revenges < insults and rivals.take_revenge(edit rival_dice, edit midnight, @clients()) {
-    invariant rivals.has_pasted(after_rounds, midnight, :snipe, revenges)
-
     revenges += 1
   }
 

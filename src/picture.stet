@@ -26,11 +26,7 @@ pub fn labeled_row(row: Int, spots: [Char]) -> Text {
   claim result.char_list() == [row_letter(row), ' '] + spots
 
   var line = "{row_letter(row)} "
-  for done, shown in spots {
-    invariant line.char_list() == [row_letter(row), ' '] + spots[..done]
-
-    line.push_char(shown)
-  }
+  for shown in spots { line.push_char(shown) }
 
   line
 }
@@ -94,8 +90,6 @@ pub proof fn site_stays_shown(
   require 0 <= offset <= whole.size and part.is_prefix_of(whole[offset..])
   require shows_site(part, top, left, town, site, day)
   claim shows_site(whole, offset + top, left, town, site, day)
-
-  prove every line in 0..part.size { whole[offset + line] == part[line] }
 }
 
 pub proof fn town_stays_shown(
@@ -124,9 +118,6 @@ pub fn wall_picture(wall: Wall) -> List<Text> {
   var lines: List<Text> = [ruler()]
   for row in 0..wall_height {
     invariant lines.size == 1 + row
-    invariant every done in 0..row {
-      lines[1 + done].char_list() == [row_letter(done), ' '] + wall_row(wall, done)
-    }
 
     lines.push(labeled_row(row, wall_row(wall, row)))
   }

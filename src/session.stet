@@ -62,13 +62,17 @@ pub fn opening(game: Game) -> List<Text> {
     "It's election month, and you have a cart, a crew and {money(game.till)}. Paste up your",
     "clients' posters, and keep their names in sight until polling day.",
   ]
-  lines += paragraphs([heading(game.day), walls_lines(game), agenda(game)])
+  (title, walls) = (heading(game.day), walls_lines(game))
+  spec drawn = walls
+  lines += paragraphs([title, walls, agenda(game)])
   client = game.book.offers[0].client.name
   lines.push(
     "Try \"accept {client}\", \"post {client} market d1\" and \"go\", or ask for \"help\"."
   )
-  prove walls_lines(game).is_prefix_of(lines[6..])
-  proof town_stays_shown(walls_lines(game), lines, 6, 1, game.planned_town(), crowd_day(game))
+
+  // The walls come after three lines of welcome, two of heading and a blank one.
+  prove drawn.is_prefix_of(lines[6..])
+  proof town_stays_shown(drawn, lines, 6, 1, game.planned_town(), crowd_day(game))
   lines
 }
 
@@ -113,6 +117,8 @@ fn go(edit game: Game) -> Reply {
   ])
   closing = if game.ending() is some(ending) { ending_lines(game, ending) } else { agenda(game) }
   screen = paragraphs([lines, closing])
+
+  // The cart is empty by morning, and the walls come after two lines of heading and a blank one.
   prove game.planned_town() == game.town
   prove walls_lines(game).is_prefix_of(screen[3..])
   proof town_stays_shown(walls_lines(game), screen, 3, 1, game.town, crowd_day(game))

@@ -28,10 +28,6 @@ pub fn Placement.spots(self) -> List<Spot> {
   var spots = List<Spot>()
   for row in @corner.row..@corner.row + @poster.format.height {
     for column in @corner.column..@corner.column + @poster.format.width {
-      invariant every spot: Spot {
-        spots.has(spot) == (@covers(spot) and (spot.row, spot.column) < (row, column))
-      }
-
       spots.push(Spot { column, row })
     }
   }
@@ -186,7 +182,6 @@ pub fn Wall.paste(edit self, placement: Placement, grip: Size) {
   var is_on_brick = false, stuck_to = List<Int>()
   spots = placement.spots()
   for at, spot in spots {
-    invariant every below in stuck_to { 0 <= below < @sheets.size and @sheets[below].is_up() }
     invariant every id: Int {
       stuck_to.has(id) == spots[..at].any(done => @top_at(done) == id)
     }
