@@ -19,6 +19,11 @@
    wall and morning, however little of the message shows.
 8. On every night of the month, each rival crew pastes as many sheets as these notes say, apart from
    the Snipes' revenge.
+9. I'm paid all that my posters earned, at the rate that I signed.
+10. The picture under a wall's name is that wall.
+11. A night's weather is what was forecast, and falls on every wall.
+12. The election counts the walls that the morning's crowds saw, and the mayor's thanks are just what
+    the winner's posters earned me.
 
 ## Other rules
 The numbers, and most rules of play, are in src/rules.txt, which the game prints.
@@ -33,7 +38,7 @@ The numbers, and most rules of play, are in src/rules.txt, which the game prints
 - `look` and the reply to an order show the walls as my crew will leave them, before the rivals.
 - Paper and paste are paid for as they're used, must be covered by the till, and don't carry over.
 - Tearing is free, and takes down whatever was stuck only to that sheet.
-- Each week has four dry nights, two drizzles and a downpour. The forecast is never wrong.
+- Each week has four dry nights, two drizzles and a downpour.
 - Each night Miss Pym pastes two sheets and the Snipes one. Grubb pastes two before each of the
   mornings of days 2 to 14, and three before each of days 15 to 30.
 - The foreman spares my paying names, then their messages, and prefers low rows and thin piles.

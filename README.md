@@ -31,23 +31,59 @@ commands, and `rules` prints [the rules](src/rules.txt). You have 29 nights to g
 a good month. Games aren't saved, but the same number and the same commands replay one.
 
 ## What's proved
-- Each spot in a wall's rows shows its topmost remaining sheet, or brick if there's none.
-- Pasting and falling never move or reprint another sheet, so what's uncovered is just as it was.
-- A sheet is stuck to exactly what showed where it was pasted. When a wall is loosened, a sheet falls
-  if it has no grip left or all that it was stuck to has fallen, and not otherwise.
-- A wall pays a contract in the morning only if one of your posters for that client has its whole
-  name showing there. Its readers earn you between half the rate, for the name alone, and all of it.
-  That the name and words are printed where the pay rule looks for them is only tested.
-- The readers that a wall gives a contract in the morning are those of your most-read poster there
-  for that client, among those whose whole name shows, and no wall is left out or listed twice.
-  Adding them to the promise, and settling the stake on that, is only tested.
-- A night's jobs never need more than 5 rolls, 7 pots or one tear. The cart refuses a job only for
-  those limits or for want of money, and a refused order changes nothing.
-- A night changes the till by exactly the account's balance. That the printed account adds up to it
-  is only tested.
+**The screen**
+- Each wall is drawn under its own name, and each of its spots shows the topmost remaining sheet, or
+  brick if there's none. That holds for the opening, each morning, `look` and the reply to a post, a
+  tear or an undo. A morning's walls are the ones that it paid for. What's printed on each poster,
+  the rest of the screen, and that main prints every reply are only tested.
+
+**The walls**
+- No paste, tear, rain or whole night moves or reprints a sheet, changes its place in the pile or
+  brings back one that fell. So what's uncovered is just as it was, apart from grip lost to rain.
+- A sheet is stuck to exactly what showed where it was pasted. It falls if it's torn down, has no
+  grip left or all that it was stuck to has fallen, and not otherwise.
+- Your crew pastes and tears just what's on the cart, in order, each job at its own wall.
+- The rivals come next, and only add sheets: two of Miss Pym's, two of Grubb's or from day 15 three,
+  and one of the Snipes' besides their revenge. Where they paste, and how much revenge they take,
+  are only tested.
+- Then the forecast's weather falls once on every wall. For each layer under a sheet, a drizzle takes
+  1 from its grip and a downpour 2, and a dry night changes nothing. A forecast never changes once
+  it's made. The words of the forecast and the news are only tested.
+
+**The money**
+- Each morning, each wall pays each contract once, at the signed rate, for your poster there that
+  earns most. It pays only if that poster's whole name shows. Its readers earn you half the rate for
+  the name alone, all of it with the whole message, and otherwise something between. The amount in
+  between, how many people read a name that shows, and that the name and words are printed where the
+  pay rule looks for them are only tested.
+- Each wall adds to a promise the readers of your most-read poster there for that client. On the
+  contract's last morning you win the stake if they reach the promise, and lose it if not.
+- A contract's terms are those of the offer, and never change. An offer is refused only if it's a
+  second candidate's, and no client has two contracts at once.
+- A night's jobs never need more than 5 rolls, 7 pots or one tear, and a post has to be covered by
+  the till. The cart refuses a job only for those limits or for want of money. What each job needs
+  and costs is only tested.
+- A refused order changes nothing, and no command but `go` changes the till.
+- A night changes the till by exactly the pay, the stakes and the mayor's thanks, less the cart's
+  price and £3 of wages. A debt is bankruptcy, even on polling day. That the printed account says the
+  same is only tested.
+
+**The election**
+- Each morning, after the rivals and the rain, each wall adds to a candidate's count the readers of
+  their most-read poster there, whichever crew pasted it.
+- The most-read candidate wins, and a tie goes to Hobb and then Quill. On day 30, and not before, the
+  winner pays you again just what their posters have earned you. The printed poll is only tested.
 
 ## What's only tested
-How much grip the rain takes, the crowds' sizes, what each job needs and costs, the offers and
-stakes, the rivals, the foreman, the election, the news, the commands and the layout of the screen.
-The walls are also compared with a model that keeps a pile of paper at each spot, and whole months
-are played. Indexes and arithmetic that the compiler didn't prove are checked at run time.
+Besides what's named above: the crowds' sizes, the mix of weather, the offers, the foreman, the news,
+reading the commands, and that a fair post or tear is accepted.
+
+A [referee](src/referee.tests) that knows only the printed rules checks the walls, account, contracts
+and poll on each morning's screen, through whole months and drawn orders. The walls are also compared
+with a model that keeps a pile of paper at each spot, and the foreman and Miss Pym with every spot
+that they could have picked. Nothing checks the ranges that offers are drawn from.
+
+## What's checked at run time
+That a poster fits its wall, that a torn sheet exists and that no night follows the end of the game
+are checked on every call, as are indexes and arithmetic that the compiler didn't prove. The proofs
+are about calls that return, so that the game never crashes is only tested.
