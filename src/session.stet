@@ -54,25 +54,31 @@ fn agenda(game: Game) -> List<Text> {
   book_lines(game.book) + ["", poll_line(game.election), forecast_line(game), cart_line(game)]
 }
 
-pub fn opening(game: Game) -> List<Text> {
-  claim shows_town(result, 7, game.planned_town(), crowd_day(game))
+fn welcome(game: Game) -> List<Text> {
+  claim result.size == 3
 
-  var lines: List<Text> = [
+  [
     "PASTE AND PAPER (game {game.seed})",
     "It's election month, and you have a cart, a crew and {money(game.till)}. Paste up your",
     "clients' posters, and keep their names in sight until polling day.",
   ]
-  (title, walls) = (heading(game.day), walls_lines(game))
-  spec drawn = walls
-  lines += paragraphs([title, walls, agenda(game)])
+}
+
+fn first_moves(game: Game) -> Text {
   client = game.book.offers[0].client.name
-  lines.push(
-    "Try \"accept {client}\", \"post {client} market d1\" and \"go\", or ask for \"help\"."
-  )
+  "Try \"accept {client}\", \"post {client} market d1\" and \"go\", or ask for \"help\"."
+}
+
+pub fn opening(game: Game) -> List<Text> {
+  claim shows_town(result, 7, game.planned_town(), crowd_day(game))
+
+  var lines = welcome(game)
+  lines += paragraphs([heading(game.day), walls_lines(game), agenda(game)])
+  lines.push(first_moves(game))
 
   // The walls come after three lines of welcome, two of heading and a blank one.
-  prove drawn.is_prefix_of(lines[6..])
-  proof town_stays_shown(drawn, lines, 6, 1, game.planned_town(), crowd_day(game))
+  prove walls_lines(game).is_prefix_of(lines[6..])
+  proof town_stays_shown(walls_lines(game), lines, 6, 1, game.planned_town(), crowd_day(game))
   lines
 }
 
