@@ -81,7 +81,7 @@ reading the commands, and that a fair post or tear is accepted.
 A [referee](src/referee.tests) that knows only the printed rules checks the walls, account, contracts
 and poll on each morning's screen, through whole months and drawn orders. The walls are also compared
 with a model that keeps a pile of paper at each spot, and the foreman and Miss Pym with every spot
-that they could have picked. Nothing checks the ranges that offers are drawn from.
+that they could have picked. The ranges of the offers' rates, promises and stakes aren't checked.
 
 ## What's checked at run time
 That a poster fits its wall, that a torn sheet exists and that no night follows the end of the game
