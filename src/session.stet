@@ -12,7 +12,7 @@ import ./picture {
 import ./poster { Poster, Spot }
 import ./reports { account_lines, book_lines, cart_line, forecast_line, money, poll_line }
 import ./survey { survey_lines }
-import ./town { Day, Site, polling_day, weekday_name }
+import ./town { Day, Site, Town, polling_day, weekday_name }
 import ./wall { Placement, wall_height, wall_width }
 
 const rules_text: Str = embed "rules.txt"
@@ -41,12 +41,12 @@ fn heading(day: Day) -> List<Text> {
 // The crowds that matter for tonight's work are tomorrow's.
 fn crowd_day(game: Game) -> Day { min(game.day + 1, polling_day) }
 
-fn walls_lines(game: Game) -> List<Text> {
-  claim shows_town(result, 1, game.planned_town(), crowd_day(game))
+fn walls_lines(town: Town, day: Day) -> List<Text> {
+  claim shows_town(result, 1, town, day)
 
-  caption: List<Text> = ["The walls, with {weekday_name(crowd_day(game))}'s crowds:"]
-  walls = town_picture(game.planned_town(), crowd_day(game))
-  proof town_stays_shown(walls, caption + walls, 1, 0, game.planned_town(), crowd_day(game))
+  caption: List<Text> = ["The walls, with {weekday_name(day)}'s crowds:"]
+  walls = town_picture(town, day)
+  proof town_stays_shown(walls, caption + walls, 1, 0, town, day)
   caption + walls
 }
 
@@ -72,13 +72,14 @@ fn first_moves(game: Game) -> Text {
 pub fn opening(game: Game) -> List<Text> {
   claim shows_town(result, 7, game.planned_town(), crowd_day(game))
 
+  (town, day) = (game.planned_town(), crowd_day(game))
   var lines = welcome(game)
-  lines += paragraphs([heading(game.day), walls_lines(game), agenda(game)])
+  lines += paragraphs([heading(game.day), walls_lines(town, day), agenda(game)])
   lines.push(first_moves(game))
 
   // The walls come after three lines of welcome, two of heading and a blank one.
-  prove walls_lines(game).is_prefix_of(lines[6..])
-  proof town_stays_shown(walls_lines(game), lines, 6, 1, game.planned_town(), crowd_day(game))
+  prove walls_lines(town, day).is_prefix_of(lines[6..])
+  proof town_stays_shown(walls_lines(town, day), lines, 6, 1, town, day)
   lines
 }
 
@@ -117,17 +118,23 @@ fn go(edit game: Game) -> Reply {
   morning = game.pass_night()
   lines = paragraphs([
     heading(game.day),
-    walls_lines(game),
+    walls_lines(game.town, crowd_day(game)),
     news_lines(morning.news),
     account_lines(morning.account, game.till),
   ])
   closing = if game.ending() is some(ending) { ending_lines(game, ending) } else { agenda(game) }
   screen = paragraphs([lines, closing])
 
-  // The cart is empty by morning, and the walls come after two lines of heading and a blank one.
-  prove game.planned_town() == game.town
-  prove walls_lines(game).is_prefix_of(screen[3..])
-  proof town_stays_shown(walls_lines(game), screen, 3, 1, game.town, crowd_day(game))
+  // The walls come after two lines of heading and a blank one.
+  prove walls_lines(game.town, crowd_day(game)).is_prefix_of(screen[3..])
+  proof town_stays_shown(
+    walls_lines(game.town, crowd_day(game)),
+    screen,
+    3,
+    1,
+    game.town,
+    crowd_day(game),
+  )
   Reply { lines: screen, is_last: game.ending() is not none }
 }
 
@@ -196,7 +203,7 @@ fn obey(edit game: Game, command: Command) -> Reply {
     } else {
       ["There's nothing to undo."]
     }
-    :look(none) => walls_lines(game)
+    :look(none) => walls_lines(game.planned_town(), crowd_day(game))
     :look(some(site)) => survey_lines(game.planned_town(), site, crowd_day(game))
     :contracts => agenda(game)
     :rules => rules_text.lines().map(line => "{line}")
