@@ -105,6 +105,33 @@ test "the foreman spares my other clients' posters too" {
   expect shown.contains("M O L A R") and shown.contains(" MOLAR ") and shown.contains("Y A N K L E")
 }
 
+test "the foreman doesn't cover a word that shows to spare one that's already hidden" {
+  var game = Game(1)
+  _ = reply_to(edit game, ["accept crowne", "accept yankle", "accept molar"])
+
+  // Molar's small poster hides Yankle's message, so a big one at C18 would spoil nothing more.
+  shown = reply_to(edit game, [
+    "post crowne park a10",
+    "post yankle park f8",
+    "post molar park g5",
+    "post molar park big",
+  ])
+  expect ["CROWNE", "Teeth Bought", "YANKLE", "MOLAR", "M O L A R"].all(
+    text => shown.contains(text)
+  )
+  expect shown.count("Gas on Demand") == 2
+}
+
+test "the foreman doesn't leave eye level to spare the message of a name that he covers" {
+  var game = Game(1)
+  _ = reply_to(edit game, ["accept crowne", "accept yankle"])
+
+  // Wherever a big poster goes, it covers a name in the middle of the wall.
+  shown = reply_to(edit game, ["post crowne station e11", "post yankle station big"])
+  row = shown.lines().first_where(line => line.contains("Y A N K L E")) else panic("no name")
+  expect row[0] is 'D'..='I'
+}
+
 test "a promise counts the most-read poster on a wall, which may not be the one that pays" {
   (orders, pay, progress) = each(
     // The small poster hides the big one's message, and earns more from fewer readers.
