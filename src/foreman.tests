@@ -1,6 +1,6 @@
 import ./poster { Format, Spot }
-import ./reading { is_name_legible, read_sheet }
-import ./samples { AnyPlacement, crowded_wall, small, spoiled_by, wall_of }
+import ./reading { read_sheet }
+import ./samples { AnyPlacement, crowded_wall, small, wall_of }
 
 const hobb_poster = Poster { client: :hobb, format: :small, crew: :player }
 
@@ -18,35 +18,49 @@ test "the foreman looks for bare brick at eye level" {
   expect foremans_choice(wall, hobb_poster, [:hobb]).corner == Spot { column: 15, row: 3 }
 }
 
+// Hobb and Molar pay, and Quill doesn't.
+fn with_owners(choices: [AnyPlacement], is_ours: [Bool]) -> List<AnyPlacement> {
+  List.filled_by(choices.size, at => AnyPlacement {
+    ..choices[at],
+    client: [Client.hobb, :molar, :quill][at % 3],
+    crew: if is_ours[at] { :player } else { :grubb },
+  })
+}
+
+// Pastes the poster, and asks the crowd what it can no longer read: the paying names that went,
+// and the words that went from under the names that are left. Then come height and thickness.
+fn drawbacks(wall: Wall, choice: Placement) -> (Int, Int, Bool, Int) {
+  var pasted = copy wall, names_lost = 0, words_lost = 0
+  pasted.paste(choice, 6)
+  for id in wall.ids_of(:player, :hobb) + wall.ids_of(:player, :molar) {
+    (before, after) = (read_sheet(wall, id, :park, 1), read_sheet(pasted, id, :park, 1))
+    if after.readers > 0 {
+      words_lost += before.words_read - after.words_read
+    } else if before.readers > 0 {
+      names_lost += 1
+    }
+  }
+
+  thickness = choice.spots().map(spot => Int(wall.layers_at(spot))).max() else 0
+  (names_lost, words_lost, choice.name_strip().row <= 2, thickness)
+}
+
 test "no spot would have spared more paying names, then words, or been lower, then thinner" (
   choices: [AnyPlacement; 7],
   is_ours: [Bool; 7],
   format: Format,
 ) {
-  // Hobb and Molar pay, and Quill doesn't.
-  wall = crowded_wall(List.filled_by(7, at => AnyPlacement {
-    ..choices[at],
-    client: [Client.hobb, :molar, :quill][at % 3],
-    crew: if is_ours[at] { :player } else { :grubb },
-  }))
-
-  var paying = List<Placement>()
-  for id, sheet in wall.sheets {
-    if is_ours[id] and id % 3 != 2 and is_name_legible(wall, id) { paying.push(sheet.placement) }
+  // The posters are either packed side by side, or strewn over one another.
+  owned = with_owners(choices, is_ours)
+  wall = if each(true, false) {
+    crowded_wall(owned)
+  } else {
+    wall_of(owned.map(choice => choice.placement()))
   }
 
   poster = Poster { ..hobb_poster, format }
-  best = placements_of(poster).map(choice => drawbacks(wall, paying, choice)).min()
-  expect drawbacks(wall, paying, foremans_choice(wall, poster, [:hobb, :molar])) == best
-}
-
-fn drawbacks(wall: Wall, paying: [Placement], choice: Placement) -> (Int, Int, Bool, Int) {
-  (
-    spoiled_by(choice, paying.map(placed => placed.name_strip())),
-    spoiled_by(choice, paying.flat_map(placed => placed.word_strips())),
-    choice.name_strip().row <= 2,
-    choice.spots().map(spot => Int(wall.layers_at(spot))).max() else 0,
-  )
+  best = placements_of(poster).map(choice => drawbacks(wall, choice)).min()
+  expect drawbacks(wall, foremans_choice(wall, poster, [:hobb, :molar])) == best
 }
 
 test "the foreman would rather paste on paper at eye level than on brick overhead" {
