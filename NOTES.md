@@ -41,7 +41,8 @@ The numbers, and most rules of play, are in src/rules.txt, which the game prints
 - Each week has four dry nights, two drizzles and a downpour.
 - Each night Miss Pym pastes two sheets and the Snipes one. Grubb pastes two before each of the
   mornings of days 2 to 14, and three before each of days 15 to 30.
-- The foreman spares my paying names, then their messages, and prefers low rows and thin piles.
+- The foreman covers as few of my paying names as he can, and then as few of the words that can be
+  read under the names that he leaves. After that he prefers low rows, and then thin piles.
 - The news tells only of names that I'm paid for, and of old campaigns that come to light.
 - Hobb's old campaign doesn't count in the election. A tie goes to Hobb, and then to Quill.
 - A debt on polling day is still bankruptcy.

@@ -39,6 +39,11 @@ pub fn is_name_legible(wall: Wall, id: Int) -> Bool {
   is_legible(wall, id, wall.sheets[id].placement.name_strip())
 }
 
+// Where the words of a sheet's message are, apart from those that can't be read.
+pub fn legible_words(wall: Wall, id: Int) -> List<Strip> {
+  wall.sheets[id].placement.word_strips().filter(word => is_legible(wall, id, word))
+}
+
 // The ids of the sheets whose names can be read.
 pub fn legible_ids(wall: Wall) -> List<Int> {
   var ids = List<Int>()
