@@ -40,3 +40,14 @@ test "the crew does its jobs in order, each at its own wall" {
   expect town.wall(:park).sheets.map(sheet => sheet.grip) == [0, 18]
   expect town.wall(:docks).sheets.is_empty()
 }
+
+test "a poster falls with a sheet that's torn down after it's pasted, and not before" {
+  (jobs, grips) = each(
+    ([small_job(:thick), Job.tear(:park, 0)], [0, 0]),
+    ([Job.tear(:park, 0), small_job(:thick)], [0, 18]),
+  )
+  var town = Town()
+  town.wall(:park).paste(big(:jumbo, 0, 0, :bygone), 6)
+  cart_of(jobs).do_jobs(edit town)
+  expect town.wall(:park).sheets.map(sheet => Int(sheet.grip)) == grips
+}
