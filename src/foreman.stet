@@ -15,6 +15,8 @@ fn Showing.words_spoiled_by(self, choice: Placement) -> Size {
 // He spares the names that the player is paid for, then their messages. After that he likes eye
 // level and a thin pile. He gives no thought to the other crews, so a careful player can do better.
 pub fn foremans_choice(wall: Wall, poster: Poster, clients: [Client]) -> Placement {
+  claim result.poster == poster and result.fits()
+
   var ours = List<Showing>()
   for id in legible_ids(wall) {
     placed = wall.sheets[id].placement

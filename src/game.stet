@@ -128,8 +128,12 @@ pub fn Game.planned_town(self) -> Town {
 pub fn Game.accept(edit self, client: Client) -> Contract {
   claim if fails { self == old self }
   claim if succeeds {
-    (old @book).offers.has(result) and @book.signed == (old @book).signed + [result]
+    result.client == client
+      and (old @book).offers.has(result)
+      and @book.signed == (old @book).signed + [result]
   }
+
+  claim @cart == old @cart
 
   @book.accept(client)
 }
@@ -163,7 +167,11 @@ pub fn Game.tear(edit self, site: Site, spot: Spot) {
   @cart.add(:tear(site, id), @day, @till)
 }
 
-pub fn Game.undo(edit self) -> Job? { @cart.undo() }
+pub fn Game.undo(edit self) -> Job? {
+  claim @book == old @book
+
+  @cart.undo()
+}
 
 pub fn Game.clients(self) -> List<Client> { @book.signed.map(contract => contract.client) }
 

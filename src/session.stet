@@ -1,5 +1,5 @@
 // The conversation with the player: each line that's typed gets some lines in reply.
-import ./cart { Shortage }
+import ./cart { Job, Shortage }
 import ./clients { Client }
 import ./commands { Command, Mistake, Posting, Verb, parse_command }
 import ./contracts { NoDeal }
@@ -182,8 +182,40 @@ spec fn shows_its_walls(lines: [Text], command: Command, before: Game, after: Ga
   }
 }
 
+// The job is the poster that was asked for, and at the player's own spot if there was one.
+spec fn is_job_for(job: Job, posting: Posting) -> Bool {
+  job is :post(site, placement, paste)
+    and site == posting.site
+    and paste == posting.paste
+    and placement.poster == Poster { client: posting.client, format: posting.format, crew: :player }
+    and (posting.corner is none or posting.corner == placement.corner)
+}
+
+// A command has done just what it says to the cart and the contracts. Game says what a night does.
+spec fn is_carried_out(command: Command, before: Game, after: Game) -> Bool {
+  match command {
+    :accept(client) => after.cart == before.cart
+      and after.book.signed.last() is some(contract)
+      and contract.client == client
+      and before.book.offers.has(contract)
+      and after.book.signed == before.book.signed + [contract]
+    :post(posting) => after.book == before.book
+      and after.cart.jobs.last() is some(job)
+      and is_job_for(job, posting)
+      and after.cart.jobs == before.cart.jobs + [job]
+    :tear(site, spot) => after.book == before.book
+      and before.planned_town().wall(site).top_at(spot) is some(id)
+      and after.cart.jobs == before.cart.jobs + [:tear(site, id)]
+    :undo => after.book == before.book
+      and after.cart.jobs == before.cart.jobs[..max(before.cart.jobs.size - 1, 0)]
+    :look(_) | :contracts | :rules | :help | :quit => after == before
+    :go => after.day == before.day + 1
+  }
+}
+
 fn obey(edit game: Game, command: Command) -> Reply {
   claim if fails { game == old game }
+  claim if succeeds { is_carried_out(command, old game, game) }
   claim if succeeds { shows_its_walls(result.lines, command, old game, game) }
 
   // Nothing but sending the crew out costs money, or changes a wall.
@@ -260,6 +292,12 @@ pub fn answer(edit game: Game, line: Str) -> Reply {
     shows_its_walls(result.lines, command, old game, game)
       or (command is :post(_) | :tear(_, _) and game == old game)
   }
+
+  // A line is carried out as it was read, or else changes nothing. Only a night touches the till.
+  claim game == old game
+    or (parse_command(line) returns some(command)
+      and is_carried_out(command, old game, game)
+      and (command is :go or game.till == (old game).till))
 
   {
     command = parse_command(line) else return Reply { lines: [] }
