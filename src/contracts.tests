@@ -1,3 +1,7 @@
+import ./reading { read_sheet }
+import ./samples { big, wall_of }
+import ./town { Site }
+
 fn book_with_every_offer(seed: Int, day: Day) -> Book {
   var book = Book(), rng = random.new(seed)
   book.renew_offers(edit rng, day, 9)
@@ -39,4 +43,30 @@ test "a contract closes on its last day, and the stake is won by exactly the pro
   expect book.close(contract.last_day).map(ended => ended.settlement())
     == [if shortfall == 0 { contract.stake } else { -contract.stake }]
   expect book.signed.is_empty()
+}
+
+// The readers of two big posters a night at eye level, on the best walls left, if none is covered.
+fn readers_within_reach(offer: Contract, day: Day) -> Int {
+  var bare = copy Site.all[..], posted = List<Site>(), readers = 0
+  for morning in day + 1..=offer.last_day {
+    bare.sort_by(site => readers_of_big_poster(offer.client, site, morning))
+    posted += bare.split_off(max(bare.size - 2, 0))
+    readers += posted.sum(site => readers_of_big_poster(offer.client, site, morning))
+  }
+
+  readers
+}
+
+fn readers_of_big_poster(client: Client, site: Site, day: Day) -> Int {
+  read_sheet(wall_of([big(client, 0, 3)]), 0, site, day).readers
+}
+
+test "no offer is a trap: its promise is within reach, and its readers are worth the stake" (
+  seed: Int,
+) {
+  day = each(1..=28)
+  for offer in book_with_every_offer(seed, day).offers {
+    expect 0 < offer.promised <= readers_within_reach(offer, day)
+    expect offer.stake <= offer.promised * offer.rate / 100
+  }
 }
