@@ -6,6 +6,11 @@
   never takes hold of what a later fall uncovers, so it falls with the last thing that it touched.
 - Does every visible poster pay? No. A wall's crowd pays each contract once, for the poster there
   that earns most, so that filling one wall with copies isn't the way to win.
+- Is a spare copy a "paying name" to the foreman? Yes, he spares every name of a client of mine alike.
+  So when he has to cover one, it may be a client's only name there, though a spare would have cost
+  nothing. In game 1, accept all three offers, and then post "crowne park g2", "crowne park d1",
+  "yankle park e22" and "molar park big": he covers Yankle, where A1 would cover a second Crowne. He
+  could weigh each spot by the pay that it loses, but would then use up the spares.
 
 ## Rules that must always hold
 1. Each spot on a wall shows the topmost sheet that's still there, or else bare brick.
@@ -41,6 +46,7 @@ The numbers, and most rules of play, are in src/rules.txt, which the game prints
 - Each week has four dry nights, two drizzles and a downpour.
 - Each night Miss Pym pastes two sheets and the Snipes one. Grubb pastes two before each of the
   mornings of days 2 to 14, and three before each of days 15 to 30.
+- Miss Pym picks her wall by chance, and spares only this year's names there.
 - The foreman covers as few of my paying names as he can, and then as few of the words that can be
   read under the names that he leaves. After that he prefers low rows, and then thin piles.
 - The news tells only of names that I'm paid for, and of old campaigns that come to light.

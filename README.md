@@ -42,7 +42,9 @@ a good month. Games aren't saved, but the same number and the same commands repl
   brings back one that fell. So what's uncovered is just as it was, apart from grip lost to rain.
 - A sheet is stuck to exactly what showed where it was pasted. It falls if it's torn down, has no
   grip left or all that it was stuck to has fallen, and not otherwise.
-- Your crew pastes and tears just what's on the cart, in order, each job at its own wall.
+- An order that's taken puts just that job on the cart, and `undo` takes off just the last one.
+- Your crew pastes and tears just what's on the cart, each job at its own wall, and the posters go up
+  in order. That a tear keeps its place among them is only tested.
 - The rivals come next, and only add sheets: two of Miss Pym's, two of Grubb's or from day 15 three,
   and one of the Snipes' besides their revenge. Where they paste, and how much revenge they take,
   are only tested.
@@ -58,8 +60,8 @@ a good month. Games aren't saved, but the same number and the same commands repl
   pay rule looks for them are only tested.
 - Each wall adds to a promise the readers of your most-read poster there for that client. On the
   contract's last morning you win the stake if they reach the promise, and lose it if not.
-- A contract's terms are those of the offer, and never change. An offer is refused only if it's a
-  second candidate's, and no client has two contracts at once.
+- A contract's terms are those of the offer, and never change. You never work for two candidates at
+  once, or have two contracts with one client.
 - A night's jobs never need more than 5 rolls, 7 pots or one tear, and a post has to be covered by
   the till. The cart refuses a job only for those limits or for want of money. What each job needs
   and costs is only tested.
@@ -76,12 +78,13 @@ a good month. Games aren't saved, but the same number and the same commands repl
 
 ## What's only tested
 Besides what's named above: the crowds' sizes, the mix of weather, the offers, the foreman, the news,
-reading the commands, and that a fair post or tear is accepted.
+reading the commands, that a fair order is taken, and that play stops at bankruptcy or on day 30.
 
 A [referee](src/referee.tests) that knows only the printed rules checks the walls, account, contracts
 and poll on each morning's screen, through whole months and drawn orders. The walls are also compared
 with a model that keeps a pile of paper at each spot, and the foreman and Miss Pym with every spot
-that they could have picked. The ranges of the offers' rates, promises and stakes aren't checked.
+that they could have picked. Each offer is tested to have a promise that the cart could keep if
+nothing were covered, and a stake that's no more than those readers would pay.
 
 ## What's checked at run time
 That a poster fits its wall, that a torn sheet exists and that no night follows the end of the game
