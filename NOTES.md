@@ -6,11 +6,6 @@
   never takes hold of what a later fall uncovers, so it falls with the last thing that it touched.
 - Does every visible poster pay? No. A wall's crowd pays each contract once, for the poster there
   that earns most, so that filling one wall with copies isn't the way to win.
-- Is a spare copy a "paying name" to the foreman? Yes, he spares every name of a client of mine alike.
-  So when he has to cover one, it may be a client's only name there, though a spare would have cost
-  nothing. In game 1, accept all three offers, and then post "crowne park g2", "crowne park d1",
-  "yankle park e22" and "molar park big": he covers Yankle, where A1 would cover a second Crowne. He
-  could weigh each spot by the pay that it loses, but would then use up the spares.
 
 ## Rules that must always hold
 1. Each spot on a wall shows the topmost sheet that's still there, or else bare brick.
@@ -29,10 +24,19 @@
 11. A night's weather is what was forecast, and falls on every wall.
 12. The election counts the walls that the morning's crowds saw, and the mayor's thanks are just what
     the winner's posters earned me.
+13. The estimate is never wrong about the rain. Whatever the other crews paste, each sheet that it
+    lists falls on just the night that it says, or lasts through the forecast, unless I then tear at
+    that wall or undo.
+14. If I send the cart out as it stands, no wall pays a contract more than was estimated, and one
+    that no other crew pasted on pays exactly that.
+15. Asking for an estimate changes nothing, and gives away neither the rivals' plans nor any weather
+    beyond the forecast.
 
 ## Other rules
 The numbers, and most rules of play, are in src/rules.txt, which the game prints.
 - Offers last a day. There are three on day 1, two a day after that, and none on days 29 and 30.
+- An offer's terms need no fixed ranges, so long as its promise is within the cart's reach and its
+  stake is no more than those readers would pay. The owner has settled this.
 - A contract pays from the next morning through its last day, when its stake is settled.
 - If I sign a client again, my old posters for them earn again. Rivals' posters never earn for me.
 - Each morning, a wall adds to my promise the readers of my most-read poster there for that client.
@@ -46,10 +50,32 @@ The numbers, and most rules of play, are in src/rules.txt, which the game prints
 - Each week has four dry nights, two drizzles and a downpour.
 - Each night Miss Pym pastes two sheets and the Snipes one. Grubb pastes two before each of the
   mornings of days 2 to 14, and three before each of days 15 to 30.
-- Miss Pym picks her wall by chance, and spares only this year's names there.
+- Miss Pym picks her wall by chance, and spares only this year's names there. The owner has settled
+  that she stays as she is.
 - The foreman covers as few of my paying names as he can, and then as few of the words that can be
   read under the names that he leaves. After that he prefers low rows, and then thin piles.
+- He spares all my paying names alike, spare copies too, so he may cover a client's only name on a
+  wall where covering a spare would have cost nothing. The owner has settled this.
 - The news tells only of names that I'm paid for, and of old campaigns that come to light.
 - Hobb's old campaign doesn't count in the election. A tie goes to Hobb, and then to Quill.
 - A debt on polling day is still bankruptcy.
 - The game exits with 0 however it ends, including at the end of the input.
+
+### The estimate
+- It supposes that my crew does what's on the cart, that no other crew comes out, and that the
+  weather is as forecast. It's free, and is shortened and refused like `look`.
+- `estimate` prints tomorrow's account, with the stakes that fall due. On the last night it has the
+  mayor's thanks, with the election counted on the estimate's walls.
+- If that leaves me in debt, it ends with "That would bankrupt you." Otherwise it lists each contract
+  that runs beyond tomorrow, in the order signed: tomorrow's readers, my total with them, the promise,
+  and the shortfall divided among the mornings after tomorrow, rounded up, or "That keeps it."
+- `estimate WALL` shows the wall as my crew will leave it, beside the same wall after tonight's
+  weather. It lists every sheet that my crew will leave up, however buried, the last pasted first. A
+  bare wall has just the list's heading.
+- Each sheet has its present grip, and its state as my crew leaves it and on each morning that the
+  forecast reaches. Nobody pastes or tears on the later nights.
+- A sheet that's up `shows` if its whole name does, and is otherwise `covered`. It `peels` on the night
+  that rain takes the last of its grip, even if its hold falls too. It's `dragged` if it had grip left
+  but lost its last hold. On later mornings it's `-`.
+- If tonight's weather would bring down a poster that I've just ordered, either way, the reply ends
+  with "That won't last the night." The order stands, and the foreman pays the weather no heed.
