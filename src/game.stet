@@ -240,6 +240,25 @@ pub spec fn is_credited(before: Contract, after: Contract, earned: Earnings) -> 
     and after.readers == before.readers + earned.walls.sum(wall => wall.most_readers)
 }
 
+fn rained_on(town: Town, weather: Weather) -> Town {
+  claim every site: Site { is_rained_on(town.wall(site), result.wall(site), weather) }
+
+  var dawn = copy town
+  for done, site in Site.all {
+    invariant every other: Site {
+      if Int(other) < done {
+        is_rained_on(town.wall(other), dawn.wall(other), weather)
+      } else {
+        dawn.wall(other) == town.wall(other)
+      }
+    }
+
+    rain_on(edit dawn.wall(site), weather)
+  }
+
+  dawn
+}
+
 // The player's crew goes out first, then the rivals, then the rain falls.
 pub fn Game.tonight(self) -> Night {
   require @day < polling_day
@@ -274,20 +293,52 @@ pub fn Game.tonight(self) -> Night {
   }
 
   weather = @nights[@day - 1]
-  var dawn = copy midnight
-  for done, site in Site.all {
-    invariant every other: Site {
-      if Int(other) < done {
-        is_rained_on(midnight.wall(other), dawn.wall(other), weather)
+  dawn = rained_on(midnight, weather)
+  Night { dusk, midnight, dawn, weather, revenges }
+}
+
+// Pays the contracts, the stakes and the mayor's thanks, on what the crowds of `day` read in a
+// town.
+fn settle(
+  edit book: Book,
+  edit election: Election,
+  town: Town,
+  day: Day,
+  materials: Size,
+) -> Account {
+  all_earnings = book.signed.map(contract => earnings(town, day, contract))
+
+  // This step saves a long search.
+  prove every at, contract in book.signed {
+    all_earnings[at] == earnings(town, day, contract) and is_earned(all_earnings[at], town)
+  }
+
+  spec signed = book.signed
+  spec standings = election.standings
+  for done, earned in all_earnings {
+    invariant book.signed.size == signed.size
+    invariant every at, contract in signed {
+      if at < done {
+        is_credited(contract, book.signed[at], all_earnings[at])
       } else {
-        dawn.wall(other) == midnight.wall(other)
+        book.signed[at] == contract
       }
     }
 
-    rain_on(edit dawn.wall(site), weather)
+    invariant election.standings.size == standings.size
+    invariant every at, before in standings {
+      after = election.standings[at]
+      after == Standing { ..before, paid: after.paid }
+        and after.paid == before.paid + paid_by(before.candidate, all_earnings[..done])
+    }
+
+    book.add_readers(earned.client, earned.readers())
+    election.note_pay(earned.client, earned.pay())
   }
 
-  Night { dusk, midnight, dawn, weather, revenges }
+  election.count_readers(town, day)
+  gratuity = if day == polling_day { election.gratuity() } else { 0 }
+  Account { earnings: all_earnings, closed: book.close(day), gratuity, materials, wages }
 }
 
 // The crowds come after the night's work and weather, and the money is settled on what they read.
@@ -348,46 +399,7 @@ pub fn Game.pass_night(edit self) -> Morning {
   @town = night.dawn
   @day += 1
 
-  all_earnings = @book.signed.map(contract => earnings(@town, @day, contract))
-
-  // This step saves a long search.
-  prove every at, contract in @book.signed {
-    all_earnings[at] == earnings(@town, @day, contract) and is_earned(all_earnings[at], @town)
-  }
-
-  spec signed = @book.signed
-  spec standings = @election.standings
-  for done, earned in all_earnings {
-    invariant @book.signed.size == signed.size
-    invariant every at, contract in signed {
-      if at < done {
-        is_credited(contract, @book.signed[at], all_earnings[at])
-      } else {
-        @book.signed[at] == contract
-      }
-    }
-
-    invariant @election.standings.size == standings.size
-    invariant every at, before in standings {
-      after = @election.standings[at]
-      after == Standing { ..before, paid: after.paid }
-        and after.paid == before.paid + paid_by(before.candidate, all_earnings[..done])
-    }
-
-    @book.add_readers(earned.client, earned.readers())
-    @election.note_pay(earned.client, earned.pay())
-  }
-
-  @election.count_readers(@town, @day)
-  gratuity = if @day == polling_day { @election.gratuity() } else { 0 }
-  account = Account {
-    earnings: all_earnings,
-    closed: @book.close(@day),
-    gratuity,
-    materials,
-    wages,
-  }
-
+  account = settle(edit @book, edit @election, @town, @day, materials)
   @till += account.balance()
 
   var offer_dice = dice(@seed, :offers, @day)
