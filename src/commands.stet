@@ -14,6 +14,7 @@ pub type Command =
   | tear(Site, Spot)
   | undo
   | look(Site?)
+  | estimate
   | contracts
   | go
   | help
@@ -26,6 +27,7 @@ pub table Verb | usage: Str                              | purpose: Str {
   tear         | "tear WALL SPOT"                        | "pull down a sheet, once a night"
   undo         | "undo"                                  | "take back the last post or tear"
   look         | "look [WALL]"                           | "see the walls, or one and its layers"
+  estimate     | "estimate"                              | "foresee the pay"
   contracts    | "contracts"                             | "see your contracts and the offers"
   go           | "go"                                    | "send the crew out, and go to bed"
   rules        | "rules"                                 | "learn about pay, rain and rivals"
@@ -88,6 +90,7 @@ pub fn parse_command(line: Str) -> Command? {
     (:undo, []) => :undo
     (:look, []) => :look(none)
     (:look, [site]) => :look(parse_site(site))
+    (:estimate, []) => :estimate
     (:contracts, []) => :contracts
     (:go, []) => :go
     (:rules, []) => :rules

@@ -240,7 +240,7 @@ pub spec fn is_credited(before: Contract, after: Contract, earned: Earnings) -> 
     and after.readers == before.readers + earned.walls.sum(wall => wall.most_readers)
 }
 
-fn rained_on(town: Town, weather: Weather) -> Town {
+pub fn rained_on(town: Town, weather: Weather) -> Town {
   claim every site: Site { is_rained_on(town.wall(site), result.wall(site), weather) }
 
   var dawn = copy town
@@ -299,7 +299,7 @@ pub fn Game.tonight(self) -> Night {
 
 // Pays the contracts, the stakes and the mayor's thanks, on what the crowds of `day` read in a
 // town.
-fn settle(
+pub fn settle(
   edit book: Book,
   edit election: Election,
   town: Town,

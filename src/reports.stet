@@ -33,11 +33,11 @@ fn settlement_label(contract: Contract) -> Text {
   "{verdict} {contract.client.title}: {readers}"
 }
 
-pub fn account_lines(account: Account, till: Int) -> List<Text> {
+pub fn account_lines(title: Str, account: Account, till: Int) -> List<Text> {
   walls = Site.all.map(site => "{site.title} ".pad_start(cell_width)).join("")
-  var lines: List<Text> = ["ACCOUNT"]
+  var lines: List<Text> = [title]
   if not account.earnings.is_empty() {
-    lines[0] = ("ACCOUNT".pad_end(2 + label_width) + walls).trim_end()
+    lines[0] = (title.pad_end(2 + label_width) + walls).trim_end()
   }
 
   for earned in account.earnings {

@@ -23,7 +23,7 @@ test "the account shows each wall's pay, or why there was none" {
     wages: 300,
   }
 
-  expect account_lines(account, 1257) == [
+  expect account_lines("ACCOUNT", account, 1257) == [
     "ACCOUNT        Station   Market    Docks   Tavern     Park   Chapel",
     "  HOBB           £0.54        -  covered        -    £0.13*       -     £0.67",
     "  Stake lost to HOBB: 3,999 readers of 4,000 promised                  -£4.00",

@@ -1,6 +1,8 @@
-// Shorthand for the tests' walls.
+// Shorthand for the tests' walls and games.
 import ./clients { Client }
+import ./game { Game }
 import ./poster { Crew, Format, Poster, Spot, Strip }
+import ./session { answer }
 import ./town { Site, Town }
 import ./wall { Placement, Wall, wall_height, wall_width }
 
@@ -59,4 +61,27 @@ pub fn AnyPlacement.placement(self) -> Placement {
       row: Int(@down) % (wall_height - @format.height + 1),
     },
   }
+}
+
+// Returns the reply to the last of the lines.
+pub fn reply_to(edit game: Game, lines: [Str]) -> Text {
+  var text = ""
+  for line in lines { text = answer(edit game, line).lines.join("\n") }
+  text
+}
+
+// Game 3 on day 29, after a month of working for whichever candidate would have us.
+pub fn last_night() -> Game {
+  var game = Game(3)
+  candidates = ["hobb", "quill", "astor"]
+  for _ in 1..=28 {
+    for client in candidates { _ = answer(edit game, "accept {client}") }
+    for site in ["market", "docks", "station", "tavern"] {
+      for client in candidates { _ = answer(edit game, "post {client} {site}") }
+    }
+
+    _ = answer(edit game, "go")
+  }
+
+  game
 }

@@ -3,6 +3,7 @@ import ./cart { Job, Shortage }
 import ./clients { Client }
 import ./commands { Command, Mistake, Posting, Verb, parse_command }
 import ./contracts { NoDeal }
+import ./estimate { estimate_for, estimate_lines }
 import ./foreman { foremans_choice }
 import ./game { Ending, Game, Refusal, opening_till }
 import ./news { news_lines }
@@ -120,7 +121,7 @@ fn go(edit game: Game) -> Reply {
     heading(game.day),
     walls_lines(game.town, crowd_day(game)),
     news_lines(morning.news),
-    account_lines(morning.account, game.till),
+    account_lines("ACCOUNT", morning.account, game.till),
   ])
   closing = if game.ending() is some(ending) { ending_lines(game, ending) } else { agenda(game) }
   screen = paragraphs([lines, closing])
@@ -178,7 +179,7 @@ spec fn shows_its_walls(lines: [Text], command: Command, before: Game, after: Ga
     :look(some(site)) | :tear(site, _) => previews(lines, after, site)
     :post(posting) => previews(lines, after, posting.site)
     :undo => before.cart.jobs.last() is not some(job) or previews(lines, after, job.site())
-    :accept(_) | :contracts | :rules | :help | :quit => true
+    :accept(_) | :estimate | :contracts | :rules | :help | :quit => true
   }
 }
 
@@ -208,7 +209,7 @@ spec fn is_carried_out(command: Command, before: Game, after: Game) -> Bool {
       and after.cart.jobs == before.cart.jobs + [:tear(site, id)]
     :undo => after.book == before.book
       and after.cart.jobs == before.cart.jobs[..max(before.cart.jobs.size - 1, 0)]
-    :look(_) | :contracts | :rules | :help | :quit => after == before
+    :look(_) | :estimate | :contracts | :rules | :help | :quit => after == before
     :go => after.day == before.day + 1
   }
 }
@@ -237,6 +238,7 @@ fn obey(edit game: Game, command: Command) -> Reply {
     }
     :look(none) => walls_lines(game.planned_town(), crowd_day(game))
     :look(some(site)) => survey_lines(game.planned_town(), site, crowd_day(game))
+    :estimate => estimate_lines(estimate_for(game))
     :contracts => agenda(game)
     :rules => rules_text.lines().map(line => "{line}")
     :help => help_lines()

@@ -1,9 +1,4 @@
-// Returns the reply to the last of the lines.
-fn reply_to(edit game: Game, lines: [Str]) -> Text {
-  var text = ""
-  for line in lines { text = answer(edit game, line).lines.join("\n") }
-  text
-}
+import ./samples { reply_to }
 
 test "the opening's suggestion works" (seed: Int) {
   var game = Game(seed)
@@ -77,6 +72,7 @@ test "looking and reading are free, and fit in 80 columns" {
   (line, expected) = each(
     ("look", "CHAPEL: 300"),
     ("look park", "Layers of paper"),
+    ("estimate", "ESTIMATE"),
     ("contracts", "OFFERS"),
     ("rules", "Miss Pym"),
     ("help", "tear WALL SPOT"),
