@@ -14,7 +14,7 @@ pub type Command =
   | tear(Site, Spot)
   | undo
   | look(Site?)
-  | estimate
+  | estimate(Site?)
   | contracts
   | go
   | help
@@ -27,7 +27,7 @@ pub table Verb | usage: Str                              | purpose: Str {
   tear         | "tear WALL SPOT"                        | "pull down a sheet, once a night"
   undo         | "undo"                                  | "take back the last post or tear"
   look         | "look [WALL]"                           | "see the walls, or one and its layers"
-  estimate     | "estimate"                              | "foresee the pay"
+  estimate     | "estimate [WALL]"                       | "foresee the pay, or a wall's falls"
   contracts    | "contracts"                             | "see your contracts and the offers"
   go           | "go"                                    | "send the crew out, and go to bed"
   rules        | "rules"                                 | "learn about pay, rain and rivals"
@@ -90,7 +90,8 @@ pub fn parse_command(line: Str) -> Command? {
     (:undo, []) => :undo
     (:look, []) => :look(none)
     (:look, [site]) => :look(parse_site(site))
-    (:estimate, []) => :estimate
+    (:estimate, []) => :estimate(none)
+    (:estimate, [site]) => :estimate(parse_site(site))
     (:contracts, []) => :contracts
     (:go, []) => :go
     (:rules, []) => :rules

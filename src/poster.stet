@@ -3,12 +3,12 @@ import ./clients { Client }
 
 // Each crew has its own frame, so that the player can tell whose sheet is whose. A frame's
 // characters are the four corners, the top and bottom edges, and the sides.
-pub table Crew | title: Str    | frame: Str {
-  player       | "Your crew"   | "╔╗╚╝═║"
-  grubb        | "Grubb"       | "┌┐└┘─│"
-  pym          | "Miss Pym"    | "╭╮╰╯╌╎"
-  snipe        | "The Snipes"  | "┏┓┗┛━┃"
-  bygone       | "An old crew" | "..''.:"
+pub table Crew | title: Str    | label: Str | frame: Str {
+  player       | "Your crew"   | "yours"    | "╔╗╚╝═║"
+  grubb        | "Grubb"       | "Grubb"    | "┌┐└┘─│"
+  pym          | "Miss Pym"    | "Pym"      | "╭╮╰╯╌╎"
+  snipe        | "The Snipes"  | "Snipes"   | "┏┓┗┛━┃"
+  bygone       | "An old crew" | "old"      | "..''.:"
 }
 
 pub table Format | width: Int | height: Int | name_row: Int | message_row: Int {

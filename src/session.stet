@@ -7,6 +7,7 @@ import ./estimate { estimate_for, estimate_lines }
 import ./foreman { foremans_choice }
 import ./game { Ending, Game, Refusal, opening_till }
 import ./news { news_lines }
+import ./outlook { outlook_lines }
 import ./picture {
   shows_site, shows_town, site_picture, site_stays_shown, spot_name, town_picture, town_stays_shown,
 }
@@ -179,7 +180,7 @@ spec fn shows_its_walls(lines: [Text], command: Command, before: Game, after: Ga
     :look(some(site)) | :tear(site, _) => previews(lines, after, site)
     :post(posting) => previews(lines, after, posting.site)
     :undo => before.cart.jobs.last() is not some(job) or previews(lines, after, job.site())
-    :accept(_) | :estimate | :contracts | :rules | :help | :quit => true
+    :accept(_) | :estimate(_) | :contracts | :rules | :help | :quit => true
   }
 }
 
@@ -209,7 +210,7 @@ spec fn is_carried_out(command: Command, before: Game, after: Game) -> Bool {
       and after.cart.jobs == before.cart.jobs + [:tear(site, id)]
     :undo => after.book == before.book
       and after.cart.jobs == before.cart.jobs[..max(before.cart.jobs.size - 1, 0)]
-    :look(_) | :estimate | :contracts | :rules | :help | :quit => after == before
+    :look(_) | :estimate(_) | :contracts | :rules | :help | :quit => after == before
     :go => after.day == before.day + 1
   }
 }
@@ -238,7 +239,10 @@ fn obey(edit game: Game, command: Command) -> Reply {
     }
     :look(none) => walls_lines(game.planned_town(), crowd_day(game))
     :look(some(site)) => survey_lines(game.planned_town(), site, crowd_day(game))
-    :estimate => estimate_lines(estimate_for(game))
+    :estimate(none) => estimate_lines(estimate_for(game))
+    :estimate(some(site)) => {
+      outlook_lines(game.planned_town(), site, crowd_day(game), game.forecast())
+    }
     :contracts => agenda(game)
     :rules => rules_text.lines().map(line => "{line}")
     :help => help_lines()

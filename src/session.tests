@@ -56,6 +56,8 @@ test "a refusal says why, and changes nothing" {
     ("tear park a1", "The crew only has time to tear down one sheet a night."),
     ("accept xavier", "There's no such client. \"contracts\" lists yours, and today's offers."),
     ("look moon", "The walls are station, market, docks, tavern, park, chapel."),
+    ("estimate moon", "The walls are station, market, docks, tavern, park, chapel."),
+    ("estimate park now", "Say it like this: estimate [WALL]"),
     ("tear park j1", "A spot is a row from A to I and a column from 1 to 36, such as d12."),
     ("tear park", "Say it like this: tear WALL SPOT"),
     ("tear market a1", "There's only brick there."),
@@ -73,6 +75,7 @@ test "looking and reading are free, and fit in 80 columns" {
     ("look", "CHAPEL: 300"),
     ("look park", "Layers of paper"),
     ("estimate", "ESTIMATE"),
+    ("estimate park", "SHEETS"),
     ("contracts", "OFFERS"),
     ("rules", "Miss Pym"),
     ("help", "tear WALL SPOT"),
@@ -80,6 +83,37 @@ test "looking and reading are free, and fit in 80 columns" {
   reply = reply_to(edit game, [line])
   expect reply.contains(expected) and reply.lines().all(shown => shown.char_count() < 80)
   expect game == Game(1)
+}
+
+test "estimate follows look in the help, and can be cut short" {
+  var game = Game(1)
+  help = answer(edit game, "help").lines
+  look = help.find_where(line => line.starts_with("  look")) else panic("no look")
+  expect help[look + 1]
+    == "  estimate [WALL]                        foresee the pay, or a wall's falls"
+  expect reply_to(edit game, ["e"]) == """
+    Day 2, if no other crew comes out:
+    ESTIMATE
+      Wages                                                                -£3.00
+      In the till                                                          £27.00
+    """
+  expect reply_to(edit game, ["E S"]) == """
+      STATION: 900 keen on dentists            Morning of day 2
+      1   5    10   15   20   25   30   35     1   5    10   15   20   25   30   35
+    A ░.... Jumbo ....░░░░░... Gladwin ...   A ░.... Jumbo ....░░░░░... Gladwin ...
+    B ░:farewell tour:░....:an honest man:   B ░:farewell tour:░....:an honest man:
+    C ░'.............'░: en'.............'   C ░'.............'░: en'.............'
+    D ░░░░░░░░░░░░░░░░░'.............'░░░░   D ░░░░░░░░░░░░░░░░░'.............'░░░░
+    E ░░░░░░░░░░░░░░░░░░░░░░░░░░░░░░░░░░░░   E ░░░░░░░░░░░░░░░░░░░░░░░░░░░░░░░░░░░░
+    F ░░░░░░░░░░░░░░░░░░░░░░░░░░░░░░░░░░░░   F ░░░░░░░░░░░░░░░░░░░░░░░░░░░░░░░░░░░░
+    G ░░░░░░░░░░░░░░░░░░░░░░░░░░░░░░░░░░░░   G ░░░░░░░░░░░░░░░░░░░░░░░░░░░░░░░░░░░░
+    H ░░░░░░░░░░░░░░░░░░░░░░░░░░░░░░░░░░░░   H ░░░░░░░░░░░░░░░░░░░░░░░░░░░░░░░░░░░░
+    I ░░░░░░░░░░░░░░░░░░░░░░░░░░░░░░░░░░░░   I ░░░░░░░░░░░░░░░░░░░░░░░░░░░░░░░░░░░░
+    SHEETS             Size   Crew   Grip  Now      Day 2    Day 3    Day 4
+      Gladwin at A22   small  old      20  shows    shows    shows    shows
+      Jumbo at A2      small  old      10  shows    shows    shows    shows
+      Comet at B18     small  old      10  covered  covered  covered  covered
+    """
 }
 
 test "the foreman allows for posters that are still on the cart" {

@@ -42,6 +42,11 @@ pub spec fn is_rained_on(before: Wall, after: Wall, weather: Weather) -> Bool {
     }
 }
 
+// What a night's rain takes from a sheet, which may be more grip than it has.
+pub fn grip_lost(wall: Wall, id: Int, weather: Weather) -> Size {
+  if wall.sheets[id].is_up() { weather.soak * wall.layers_under(id) } else { 0 }
+}
+
 // Water gets between the layers, so a pile peels from the outside, and a sheet that has only brick
 // behind it never loosens. All the sheets soak at once, by how thick the wall was at nightfall.
 pub fn rain_on(edit wall: Wall, weather: Weather) {
@@ -49,9 +54,12 @@ pub fn rain_on(edit wall: Wall, weather: Weather) {
 
   if weather is :dry { return }
 
-  losses = List.filled_by(wall.sheets.size, id => {
-    Size(if wall.sheets[id].is_up() { weather.soak * wall.layers_under(id) } else { 0 })
-  })
-
+  losses = List.filled_by(wall.sheets.size, id => grip_lost(wall, id, weather))
   wall.loosen(losses)
+}
+
+pub fn after_rain(wall: Wall, weather: Weather) -> Wall {
+  var after = copy wall
+  rain_on(edit after, weather)
+  after
 }
