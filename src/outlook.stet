@@ -74,3 +74,10 @@ pub fn outlook_lines(town: Town, site: Site, day: Day, forecast: [Weather]) -> L
 
   lines
 }
+
+// Whether the sheet that was pasted last is still up after a night of this weather.
+pub fn newest_survives(wall: Wall, weather: Weather) -> Bool {
+  require not wall.sheets.is_empty()
+
+  after_rain(wall, weather).sheets[wall.sheets.size - 1].is_up()
+}

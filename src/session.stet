@@ -7,7 +7,7 @@ import ./estimate { estimate_for, estimate_lines }
 import ./foreman { foremans_choice }
 import ./game { Ending, Game, Refusal, opening_till }
 import ./news { news_lines }
-import ./outlook { outlook_lines }
+import ./outlook { newest_survives, outlook_lines }
 import ./picture {
   shows_site, shows_town, site_picture, site_stays_shown, spot_name, town_picture, town_stays_shown,
 }
@@ -169,7 +169,12 @@ fn post(edit game: Game, posting: Posting) -> List<Text> {
   }
 
   game.post(posting.site, placement, posting.paste)
-  preview(game, posting.site)
+  var lines = preview(game, posting.site)
+  if not newest_survives(game.planned_town().wall(posting.site), game.forecast()[0]) {
+    lines.push("That won't last the night.")
+  }
+
+  lines
 }
 
 // Whether a reply has the walls that a command should show, given the game before and after it.

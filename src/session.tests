@@ -33,6 +33,41 @@ test "a post shows the wall and what's left on the cart, and undo puts it back" 
   expect reply_to(edit game, ["undo"]) == "There's nothing to undo."
 }
 
+test "a post that would peel or be dragged down tonight is taken, with a warning" {
+  var game = Game(4)
+  _ = reply_to(edit game, ["accept quill", "accept barnaby"])
+
+  // This one peels too, but not until the second night.
+  expect reply_to(edit game, ["post quill market d7"]).ends_with("Spending £0.55 of £30.00.")
+  expect reply_to(edit game, ["post barnaby market c5 big"])
+    .ends_with("Spending £1.65 of £30.00.\nThat won't last the night.")
+  expect reply_to(edit game, ["post quill market d7 thick"])
+    .ends_with("Spending £2.35 of £30.00.\nThat won't last the night.")
+  expect game.cart.jobs.size == 3
+
+  // The warning is only about the poster that has just been ordered.
+  expect reply_to(edit game, ["undo"]).ends_with("Spending £1.65 of £30.00.")
+  expect reply_to(edit game, ["post quill market a22"]).ends_with("Spending £2.20 of £30.00.")
+}
+
+test "the foreman's choice gets the warning too" {
+  var game = Game(8)
+  _ = reply_to(edit game, [
+    "accept barnaby",
+    "accept astor",
+    "post barnaby tavern d1 big",
+    "post astor market",
+    "post astor docks",
+    "post barnaby station",
+    "go",
+    "post barnaby tavern",
+    "post barnaby park",
+  ])
+  posted = reply_to(edit game, ["post astor market"])
+  expect posted.contains("\nD ╔═══ ASTOR ═══╗")
+  expect posted.ends_with("Spending £1.65 of £27.49.\nThat won't last the night.")
+}
+
 test "a refusal says why, and changes nothing" {
   var game = Game(1)
   client = game.accept(game.book.offers[0].client).client
