@@ -2,7 +2,7 @@
 import ./cart { Paste }
 import ./game { Game, earnings }
 import ./picture { spot_name }
-import ./referee { Referee }
+import ./referee { Referee, check_outlook }
 import ./samples { AnyPlacement, pasted_by }
 import ./session { answer }
 import ./town { Site }
@@ -67,8 +67,12 @@ test "steady work sees out the month in profit, and every morning's account adds
   expect till > 3000 and game.book.signed.is_empty()
 }
 
-// Returns the morning's screen, once the referee has checked it.
+// Returns the morning's screen, once the referee has checked it and the estimates before it.
 fn refereed_night(edit game: Game, edit referee: Referee) -> List<Text> {
+  referee.check_estimate(answer(edit game, "estimate").lines, game)
+  site = game.cart.jobs.last()?.site() else Site.market
+  check_outlook(answer(edit game, "estimate {site.name}").lines, game, site)
+
   referee.see_off(game)
   screen = answer(edit game, "go").lines
   referee.check_morning(screen, game)

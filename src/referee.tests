@@ -1,13 +1,14 @@
 // Keeps the player's books from the printed rules, and checks each morning's screen against them.
 // It takes the game's word for the offers, for which sheets are up and for each poster's ink. It
 // calls none of the code that reads a wall, pays, counts or draws, so that it shares no slip with
-// it.
+// it. For an estimate it works out the rain too, from the walls as the crew will leave them.
 import ./clients { Client, Trade }
 import ./contracts { Contract }
 import ./game { Game }
-import ./poster { Poster, Spot }
+import ./poster { Crew, Poster, Spot }
 import ./town { Site }
-import ./wall { Placement }
+import ./wall { Placement, Sheet }
+import ./weather { Weather }
 
 // The crowds are for a weekday, a Saturday and a Sunday.
 table street(site: Site) -> (Str, Trade, [Int; 3]) {
@@ -47,6 +48,15 @@ fn View.paint(edit self, placement: Placement, id: Int) {
   }
 }
 
+fn view_of(sheets: [Sheet]) -> View {
+  var view = View { rows: [['░'; 36]; 9], owners: [[-1; 36]; 9] }
+  for id, sheet in sheets {
+    if sheet.grip > 0 { view.paint(sheet.placement, id) }
+  }
+
+  view
+}
+
 // The row where some letters can be read on one sheet, with its own paper between them.
 fn View.row_of(self, letters: Str, id: Int) -> Int? {
   for row in 0..9 {
@@ -77,11 +87,7 @@ fn View.sighting(self, poster: Poster, id: Int, site: Site, day: Int) -> Sightin
 // Checks the picture under a wall's name, and returns what this morning's crowd could read there.
 fn inspect(screen: [Text], game: Game, site: Site) -> List<Sighting> {
   sheets = game.town.wall(site).sheets
-  var view = View { rows: [['░'; 36]; 9], owners: [[-1; 36]; 9] }
-  for id, sheet in sheets {
-    if sheet.grip > 0 { view.paint(sheet.placement, id) }
-  }
-
+  view = view_of(sheets)
   (name, keen_on, _) = street(site)
   heading = "{name}: {crowd(site, min(game.day + 1, 30)).with_commas()} keen on {keen_on.plural}"
   top = screen.find_where(line => line.contains(heading)) else panic("no heading")
@@ -90,11 +96,15 @@ fn inspect(screen: [Text], game: Game, site: Site) -> List<Sighting> {
     expect screen[top + 2 + row].char_list()[left..left + 36] == view.rows[row]
   }
 
+  view.sightings(sheets, site, game.day)
+}
+
+fn View.sightings(self, sheets: [Sheet], site: Site, day: Int) -> List<Sighting> {
   var sightings = List<Sighting>()
   for id, sheet in sheets {
     poster = sheet.placement.poster
     if sheet.grip > 0 and poster.crew is not :bygone {
-      sightings.push(view.sighting(poster, id, site, game.day))
+      sightings.push(@sighting(poster, id, site, day))
     }
   }
 
@@ -179,9 +189,10 @@ fn Referee.settle_stakes(edit self, day: Int) -> List<Text> {
   lines
 }
 
-// Checks the reply to "go". Spacing and the marks on partly read posters are left to other tests.
-pub fn Referee.check_morning(edit self, screen: [Text], game: Game) {
-  walls = Site.all.map(site => inspect(screen, game, site))
+fn Referee.ranking(self) -> List<Tally> { @tallies.sorted_by(tally => -tally.readers) }
+
+// Returns the account's lines.
+fn Referee.settle_morning(edit self, walls: [List<Sighting>], day: Int) -> List<Text> {
   for edit tally in @tallies {
     for wall in walls {
       theirs = wall.filter(seen => seen.poster.client == tally.candidate)
@@ -190,15 +201,24 @@ pub fn Referee.check_morning(edit self, screen: [Text], game: Game) {
   }
 
   var account = @pay_contracts(walls)
-  account += @settle_stakes(game.day)
-  ranking = @tallies.sorted_by(tally => -tally.readers)
-  thanks = if game.day == 30 { ranking[0].paid } else { 0 }
+  account += @settle_stakes(day)
+  thanks = if day == 30 { @ranking()[0].paid } else { 0 }
   if thanks > 0 { account.push("With the new mayor's thanks {pounds(thanks)}") }
   if @materials > 0 { account.push("Paper and paste {pounds(-@materials)}") }
   @till += thanks - @materials - 300
-  account += ["Wages -£3.00", "In the till {pounds(@till)}"]
+  account + ["Wages -£3.00", "In the till {pounds(@till)}"]
+}
 
-  lines = screen.map(line => line.replace("*", "").words().list().join(" "))
+// Spacing and the marks on partly read posters are left to other tests.
+fn plain_lines(screen: [Text]) -> List<Text> {
+  screen.map(line => line.replace("*", "").words().list().join(" "))
+}
+
+// Checks the reply to "go".
+pub fn Referee.check_morning(edit self, screen: [Text], game: Game) {
+  account = @settle_morning(Site.all.map(site => inspect(screen, game, site)), game.day)
+  ranking = @ranking()
+  lines = plain_lines(screen)
   first = lines.find_where(line => line.starts_with("ACCOUNT")) else panic("no account")
   expect lines[first + 1..].first_items(account.size) == account
   expect lines.last()?.ends_with("You're bankrupt.") == (@till < 0)
@@ -215,4 +235,121 @@ pub fn Referee.check_morning(edit self, screen: [Text], game: Game) {
       "{who} {contract.rate}p day {contract.last_day} {progress} {pounds(contract.stake)}"
     )
   }
+}
+
+// The sheets after a night's weather, and the ids of those whose own grip gave out.
+fn soaked(sheets: [Sheet], weather: Weather) -> (List<Sheet>, List<Int>) {
+  per_layer = if weather is :downpour { 2 } else if weather is :drizzle { 1 } else { 0 }
+  var after = copy sheets, peeled = List<Int>(), layers = [[0; 36]; 9]
+  for id, sheet in sheets {
+    if sheet.grip == 0 { continue }
+
+    (corner, format) = (sheet.placement.corner, sheet.placement.poster.format)
+    var thickest = 0
+    for row in corner.row..corner.row + format.height {
+      for column in corner.column..corner.column + format.width {
+        thickest = max(thickest, layers[row][column])
+        layers[row][column] += 1
+      }
+    }
+
+    left = sheet.grip - per_layer * thickest
+    is_held = sheet.is_on_brick or sheet.stuck_to.any(below => after[below].grip > 0)
+    if left <= 0 { peeled.push(id) }
+    after[id].grip = if left > 0 and is_held { left } else { 0 }
+  }
+
+  (after, peeled)
+}
+
+// Checks the reply to "estimate", by playing out the morning on a copy of the books.
+pub fn Referee.check_estimate(self, screen: [Text], game: Game) {
+  (town, day) = (game.planned_town(), game.day + 1)
+  walls = Site.all.map(site => {
+    sheets = soaked(town.wall(site).sheets, game.forecast()[0]).0
+    view_of(sheets).sightings(sheets, site, day)
+  })
+
+  var after = copy self
+  after.see_off(game)
+  signed = copy after.contracts
+  var expected = after.settle_morning(walls, day)
+  if after.till < 0 {
+    expected.push("That would bankrupt you.")
+  } else if not after.contracts.is_empty() {
+    expected += ["", "PROMISES"]
+    for before in signed {
+      contract = after.contracts.first_where(known => known.client == before.client) else continue
+      expected.push(promise_text(contract, contract.readers - before.readers, day))
+    }
+  }
+
+  expect screen[0] == "Day {day}, if no other crew comes out:" and screen[1].starts_with("ESTIMATE")
+  expect plain_lines(screen[2..]).filter(line => not line.starts_with("Part of")) == expected
+}
+
+fn promise_text(contract: Contract, gained: Int, day: Int) -> Text {
+  total = "{contract.readers.with_commas()} of {contract.promised.with_commas()}"
+  progress = "{contract.client.title}: +{gained.with_commas()} makes {total}."
+  var need = 0
+  while contract.readers + need * (contract.last_day - day) < contract.promised { need += 1 }
+  if need == 0 { return "{progress} That keeps it." }
+  "{progress} Then {need.with_commas()} a morning to day {contract.last_day}."
+}
+
+table crew_word(crew: Crew) -> Str {
+  :player => "yours"
+  :grubb  => "Grubb"
+  :pym    => "Pym"
+  :snipe  => "Snipes"
+  :bygone => "old"
+}
+
+fn View.state_word(self, sheet: Sheet, id: Int) -> Str {
+  if sheet.grip == 0 { return "-" }
+  if @sighting(sheet.placement.poster, id, :station, 1).readers > 0 { "shows" } else { "covered" }
+}
+
+// Checks the reply to "estimate WALL".
+pub fn check_outlook(screen: [Text], game: Game, site: Site) {
+  var sheets = copy game.planned_town().wall(site).sheets, heading = "SHEETS Size Crew Grip Now"
+  var rows = Map<Int, Text>()
+  dusk = view_of(sheets)
+  for id, sheet in reverse sheets {
+    if sheet.grip == 0 { continue }
+
+    (poster, corner) = (sheet.placement.poster, sheet.placement.corner)
+    spot = "{Char("ABCDEFGHI"[corner.row])}{corner.column + 1}"
+    what = "{poster.client.title} at {spot} {poster.format.name} {crew_word(poster.crew)}"
+    rows[id] = "{what} {sheet.grip} {dusk.state_word(sheet, id)}"
+  }
+
+  for night, weather in game.forecast() {
+    (after, peeled) = soaked(sheets, weather)
+    dawn = view_of(after)
+    heading.add(" Day {game.day + 1 + night}")
+    for id, edit row in rows {
+      is_dragged = sheets[id].grip > 0 and after[id].grip == 0
+      state = if peeled.has(id) {
+        "peels"
+      } else if is_dragged {
+        "dragged"
+      } else {
+        dawn.state_word(after[id], id)
+      }
+
+      row.add(" {state}")
+    }
+
+    if night == 0 {
+      for row in 0..9 {
+        shown = screen[2 + row].char_list()
+        expect shown[2..38] == dusk.rows[row] and shown[43..] == dawn.rows[row]
+      }
+    }
+
+    sheets = after
+  }
+
+  expect plain_lines(screen[11..]) == [heading] + rows.values()
 }
