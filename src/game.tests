@@ -3,7 +3,7 @@ import ./picture { wall_row }
 import ./poster { Crew }
 import ./reading { is_name_legible, read_sheet }
 import ./reports
-import ./samples { AnyPlacement, big, pasted_by, small }
+import ./samples { AnyPlacement, big, pasted_by, reply_to, small }
 import ./wall { Wall }
 
 fn game_with_a_client(seed: Int) -> (Game, Contract) {
@@ -316,4 +316,31 @@ test "the month ends on day 30, when the winner pays again" {
 
   expect game.pass_night().account.gratuity == 700
   expect game.ending() == :polling_day and game.till == 100_000 - 29 * 300 + 700
+}
+
+test "an estimate or a warning gives away neither the rivals' dice nor the later weather" (
+  seed: Int,
+  other_seed: Int,
+  site: Site,
+  nights: [[Order; 3]; 8],
+) {
+  var game = Game(seed)
+  game.till = 100_000
+  for orders in nights {
+    for order in orders { game.try_order(Order { ..order, site }) }
+
+    // The twin differs in all that the player can't know yet.
+    var twin = copy game
+    twin.seed = other_seed
+    for edit night in twin.nights[game.day + 2..] {
+      night = if night is :downpour { :dry } else { :downpour }
+    }
+
+    client = game.clients().first() else panic("the orders sign a client")
+    for line in ["estimate", "estimate {site.name}", "post {client.name} {site.name}"] {
+      expect reply_to(edit game, [line]) == reply_to(edit twin, [line])
+    }
+
+    _ = game.pass_night()
+  }
 }

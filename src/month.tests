@@ -1,5 +1,6 @@
 // Whole months, played by typing at the game and checked against what it prints.
 import ./cart { Paste }
+import ./estimate { estimate_for }
 import ./game { Game, earnings }
 import ./picture { spot_name }
 import ./referee { Referee, check_outlook }
@@ -137,6 +138,89 @@ test "whatever is typed, each morning is as the printed rules say" (
     _ = answer(edit game, "accept {game.book.offers[0].client.name}")
     for order in orders { _ = answer(edit game, typed(order, game)) }
     _ = refereed_night(edit game, edit referee)
+  }
+}
+
+// What a wall's estimate said of one sheet on one morning.
+data Prediction { site: Site, id: Int, day: Int, is_up: Bool }
+
+fn ask_about(edit game: Game, site: Site) -> List<Prediction> {
+  sheets = game.planned_town().wall(site).sheets
+  var rows = answer(edit game, "estimate {site.name}").lines, predictions = List<Prediction>()
+  for id, sheet in sheets {
+    if not sheet.is_up() { continue }
+
+    // The oldest sheet is listed last, and its mornings follow seven other words.
+    row = rows.pop() else panic("too few rows")
+    for night, state in row.words().list()[7..] {
+      is_up = state == "shows" or state == "covered"
+      predictions.push(Prediction { site, id, day: game.day + 1 + night, is_up })
+    }
+  }
+
+  predictions
+}
+
+// Keeps an order to one wall, so that the paper piles up there.
+fn Order.at(self, site: Site) -> Order {
+  match self {
+    :post(pick, _, place, paste) => :post(pick, site, place, paste)
+    :tear(_, place) => :tear(site, place)
+    :undo => :undo
+  }
+}
+
+test "whoever pastes afterward, each sheet falls on the night that the estimate or warning said" (
+  seed: Int,
+  site: Site,
+  nights: [[Order; 3]; 8],
+) {
+  var game = Game(seed), predictions = List<Prediction>()
+  for orders in nights {
+    if game.ending() is not none { break }
+    _ = answer(edit game, "accept {game.book.offers[0].client.name}")
+    for order in orders {
+      loaded = game.cart.jobs.size
+      reply = answer(edit game, typed(order.at(site), game)).lines
+      is_up = reply.last() != "That won't last the night."
+      if order is :post(_, _, _, _) and game.cart.jobs.size > loaded {
+        id = game.planned_town().wall(site).sheets.size - 1
+        predictions.push(Prediction { site, id, day: game.day + 1, is_up })
+      } else {
+        expect is_up
+        if game.cart.jobs.size != loaded { predictions.retain(said => said.site != site) }
+      }
+
+      predictions += ask_about(edit game, site)
+    }
+
+    for other in Site.all { predictions += ask_about(edit game, other) }
+    _ = answer(edit game, "go")
+    for said in predictions.filter(said => said.day == game.day) {
+      expect game.town.wall(said.site).sheets[said.id].is_up() == said.is_up
+    }
+  }
+}
+
+test "no wall pays more than its estimate, and one that the rivals left alone pays just that" (
+  seed: Int,
+) {
+  set_time_limit(120s)
+  var game = Game(seed)
+  while game.ending() is none {
+    plan_night(edit game)
+    (dusk, estimated) = (game.planned_town(), estimate_for(game).account.earnings)
+    for at, earned in game.pass_night().account.earnings {
+      expect earned.client == estimated[at].client
+      for site in Site.all {
+        paid = earned.walls.first_where(wall => wall.site == site)
+        foreseen = estimated[at].walls.first_where(wall => wall.site == site)
+        expect (paid?.pay else 0) <= (foreseen?.pay else 0)
+        if game.town.wall(site).sheets.size == dusk.wall(site).sheets.size {
+          expect paid == foreseen
+        }
+      }
+    }
   }
 }
 

@@ -1,6 +1,7 @@
 #!/bin/sh
 # Plays whole months with the built program, $PROGRAM, asking for far more than the crew can do:
-# every client on every wall each night, a sheet torn down, and a look at everything.
+# every client on every wall each night, a sheet torn down, and a look at and an estimate of
+# everything.
 set -eu
 
 for night in $(seq 29); do
@@ -13,7 +14,9 @@ for night in $(seq 29); do
       echo "post $client $wall"
     done
     echo "look $wall"
+    echo "estimate $wall"
   done
+  echo estimate
   echo go
 done > moves
 
