@@ -119,16 +119,31 @@ pub spec fn is_work_done(before: Wall, after: Wall, site: Site, jobs: [Job]) -> 
     }
 }
 
+pub spec fn tears_at(jobs: [Job], site: Site) -> Bool {
+  jobs.any(job => job is :tear(at, _) and at == site)
+}
+
 pub fn Cart.do_jobs(self, edit town: Town) {
   claim every site: Site {
     is_work_done((old town).wall(site), town.wall(site), site, @jobs)
   }
 
   claim if @jobs.is_empty() { town == old town }
+  claim every site: Site {
+    if not tears_at(@jobs, site) {
+      (old town).wall(site).sheets.is_prefix_of(town.wall(site).sheets)
+    }
+  }
 
   for done, job in @jobs {
     invariant every site: Site {
       is_work_done((old town).wall(site), town.wall(site), site, @jobs[..done])
+    }
+
+    invariant every site: Site {
+      if not tears_at(@jobs, site) {
+        (old town).wall(site).sheets.is_prefix_of(town.wall(site).sheets)
+      }
     }
 
     invariant every earlier in @jobs[..done] {

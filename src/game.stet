@@ -1,6 +1,6 @@
 // The state of the business, the player's orders, and what happens in a night.
 import random
-import ./cart { Cart, Job, Paste, is_work_done }
+import ./cart { Cart, Job, Paste, is_work_done, tears_at }
 import ./clients { Client }
 import ./contracts { Book, Contract }
 import ./election { Election, Standing, readers_in_town }
@@ -119,6 +119,13 @@ pub fn Game.planned_town(self) -> Town {
   }
 
   claim if @cart.jobs.is_empty() { result == @town }
+
+  // Posts do nothing to the sheets that they go over.
+  claim every site: Site {
+    if not tears_at(@cart.jobs, site) {
+      @town.wall(site).sheets.is_prefix_of(result.wall(site).sheets)
+    }
+  }
 
   var town = @town
   @cart.do_jobs(edit town)

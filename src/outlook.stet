@@ -1,9 +1,13 @@
 // What the forecast's rain will do to each sheet on a wall, if nobody pastes or tears there.
-import ./picture { side_by_side, site_picture, spot_name, wall_picture }
-import ./reading { is_name_legible }
-import ./town { Day, Site, Town }
-import ./wall { Sheet, Wall }
-import ./weather { Weather, after_rain, grip_lost }
+import ./game { Game, Night }
+import ./picture {
+  char_at, right_column, shows_site, shows_wall, site_stays_shown, side_by_side, site_picture,
+  spot_name, wall_picture,
+}
+import ./reading { is_name_legible, is_uncovered }
+import ./town { Day, Site, Town, polling_day }
+import ./wall { Sheet, Wall, has_a_hold, wall_height, wall_width }
+import ./weather { Weather, after_rain, grip_lost, is_rained_on, rain_ignores_later_sheets }
 
 // A sheet `peels` or is `dragged` on the night that it falls, and is `gone` after that.
 table State | label: Str {
@@ -16,17 +20,32 @@ table State | label: Str {
 
 // The wall as it is, and then on the morning after each night of the forecast.
 fn foreseen_walls(wall: Wall, forecast: [Weather]) -> List<Wall> {
+  claim result.size == forecast.size + 1 and result[0] == wall
+  claim every night, weather in forecast { is_rained_on(result[night], result[night + 1], weather) }
+
   var walls: List<Wall> = [wall]
   for night, weather in forecast { walls.push(after_rain(walls[night], weather)) }
   walls
 }
 
 fn state_on(wall: Wall, id: Int) -> State {
+  claim result is :shows | :covered | :gone
+  claim (result is :gone) == not wall.sheets[id].is_up()
+  claim (result is :shows)
+    == (wall.sheets[id].is_up() and is_uncovered(wall, id, wall.sheets[id].placement.name_strip()))
+
   if not wall.sheets[id].is_up() { return :gone }
   if is_name_legible(wall, id) { :shows } else { :covered }
 }
 
 fn state_after(dusk: Wall, dawn: Wall, weather: Weather, id: Int) -> State {
+  claim if result is :shows | :covered | :gone { result == state_on(dawn, id) }
+  claim (result is :peels | :dragged) == (dusk.sheets[id].is_up() and not dawn.sheets[id].is_up())
+  claim if result is :peels { weather.soak * dusk.layers_under(id) >= dusk.sheets[id].grip }
+  claim if result is :dragged and is_rained_on(dusk, dawn, weather) {
+    weather.soak * dusk.layers_under(id) < dusk.sheets[id].grip and not has_a_hold(dawn.sheets, id)
+  }
+
   has_fallen = dusk.sheets[id].is_up() and not dawn.sheets[id].is_up()
   if not has_fallen { return state_on(dawn, id) }
   if grip_lost(dusk, id, weather) >= dusk.sheets[id].grip { :peels } else { :dragged }
@@ -34,6 +53,11 @@ fn state_after(dusk: Wall, dawn: Wall, weather: Weather, id: Int) -> State {
 
 // A sheet's state on each of the foreseen walls.
 fn states_of(walls: [Wall], forecast: [Weather], id: Int) -> List<State> {
+  claim result.size == forecast.size + 1 and result[0] == state_on(walls[0], id)
+  claim every night, weather in forecast {
+    result[night + 1] == state_after(walls[night], walls[night + 1], weather, id)
+  }
+
   var states: List<State> = [state_on(walls[0], id)]
   for night, weather in forecast {
     states.push(state_after(walls[night], walls[night + 1], weather, id))
@@ -57,11 +81,25 @@ fn sheet_line(sheet: Sheet, states: [State]) -> Text {
 // `forecast` begins with the night before the morning of `day`.
 pub fn outlook_lines(town: Town, site: Site, day: Day, forecast: [Weather]) -> List<Text> {
   require not forecast.is_empty()
+  claim shows_site(result, 0, 0, town, site, day)
+  claim any dawn: Wall {
+    is_rained_on(town.wall(site), dawn, forecast[0])
+      and shows_wall(result, 2, right_column + 2, dawn)
+  }
 
   walls = foreseen_walls(town.wall(site), forecast)
   var morning: List<Text> = ["  Morning of day {day}"]
   morning.append(wall_picture(walls[1]))
   var lines = side_by_side(site_picture(town, site, day), morning)
+  spec pictures = lines
+  prove shows_site(pictures, 0, 0, town, site, day)
+  prove every row in 0..wall_height {
+    every column in 0..wall_width {
+      char_at(pictures, 2 + row, right_column + 2 + column) == char_at(morning, 2 + row, 2 + column)
+    }
+  }
+
+  prove shows_wall(pictures, 2, right_column + 2, walls[1])
 
   var times: List<Text> = ["Now"]
   for night in 0..forecast.size { times.push("Day {day + night}") }
@@ -72,6 +110,8 @@ pub fn outlook_lines(town: Town, site: Site, day: Day, forecast: [Weather]) -> L
     }
   }
 
+  proof site_stays_shown(pictures, lines, 0, 0, 0, town, site, day)
+  prove shows_wall(lines, 2, right_column + 2, walls[1])
   lines
 }
 
@@ -80,4 +120,30 @@ pub fn newest_survives(wall: Wall, weather: Weather) -> Bool {
   require not wall.sheets.is_empty()
 
   after_rain(wall, weather).sheets[wall.sheets.size - 1].is_up()
+}
+
+// Say that a foreseen wall is the bottom of the one that the crew leaves, down to each sheet's
+// grip. Then whatever the rivals paste, the next foreseen wall is the bottom of the morning's. That
+// carries on through the forecast, since `planned_town` leaves a wall's sheets alone unless one is
+// torn.
+pub proof fn rain_falls_as_foreseen(
+  game: Game,
+  night: Night,
+  site: Site,
+  foreseen: Wall,
+  next: Wall,
+) {
+  require game.day < polling_day, night == game.tonight()
+  require foreseen.sheets.is_prefix_of(night.dusk.wall(site).sheets)
+  require is_rained_on(foreseen, next, game.forecast()[0])
+  claim next.sheets.is_prefix_of(night.dawn.wall(site).sheets)
+
+  rain_ignores_later_sheets(
+    foreseen,
+    next,
+    night.midnight.wall(site),
+    night.dawn.wall(site),
+    night.weather,
+    foreseen.sheets.size,
+  )
 }

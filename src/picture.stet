@@ -125,7 +125,7 @@ pub fn wall_picture(wall: Wall) -> List<Text> {
   lines
 }
 
-const right_column = wall_width + 5
+pub const right_column = wall_width + 5
 
 pub fn side_by_side(left: [Text], right: [Text]) -> List<Text> {
   require left.size == right.size

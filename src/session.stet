@@ -182,10 +182,10 @@ spec fn shows_its_walls(lines: [Text], command: Command, before: Game, after: Ga
   match command {
     :go => shows_town(lines, 4, after.town, crowd_day(after))
     :look(none) => shows_town(lines, 1, after.planned_town(), crowd_day(after))
-    :look(some(site)) | :tear(site, _) => previews(lines, after, site)
+    :look(some(site)) | :estimate(some(site)) | :tear(site, _) => previews(lines, after, site)
     :post(posting) => previews(lines, after, posting.site)
     :undo => before.cart.jobs.last() is not some(job) or previews(lines, after, job.site())
-    :accept(_) | :estimate(_) | :contracts | :rules | :help | :quit => true
+    :accept(_) | :estimate(none) | :contracts | :rules | :help | :quit => true
   }
 }
 

@@ -59,7 +59,33 @@ pub fn rain_on(edit wall: Wall, weather: Weather) {
 }
 
 pub fn after_rain(wall: Wall, weather: Weather) -> Wall {
+  claim is_rained_on(wall, result, weather)
+
   var after = copy wall
   rain_on(edit after, weather)
   after
+}
+
+// What the rain does to a sheet depends only on those that were pasted before it.
+pub proof fn rain_ignores_later_sheets(
+  thin: Wall,
+  thin_after: Wall,
+  thick: Wall,
+  thick_after: Wall,
+  weather: Weather,
+  count: Int,
+) {
+  require thin.sheets.is_prefix_of(thick.sheets), 0 <= count <= thin.sheets.size
+  require is_rained_on(thin, thin_after, weather), is_rained_on(thick, thick_after, weather)
+  claim every id in 0..count { thin_after.sheets[id] == thick_after.sheets[id] }
+
+  if count > 0 {
+    rain_ignores_later_sheets(thin, thin_after, thick, thick_after, weather, count - 1)
+    prove thin.sheets[..count - 1] == thick.sheets[..count - 1]
+    prove if weather is not :dry
+        and thin.sheets[count - 1].is_up()
+        and has_a_hold(thin_after.sheets, count - 1) {
+      thin.layers_under(count - 1) == thick.layers_under(count - 1)
+    }
+  }
 }
