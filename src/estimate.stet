@@ -1,19 +1,36 @@
 // Tomorrow's account, supposing that no other crew comes out tonight.
+import ./clients { Client }
 import ./contracts { Contract }
-import ./game { Account, Game, rained_on, settle }
+import ./game { Account, Game, Night, earnings, rained_on, settle }
+import ./reading { Rate, Takings, covering_never_pays, takings }
 import ./reports { account_lines }
-import ./town { Day, polling_day }
+import ./rivals
+import ./town { Day, Site, Town, polling_day }
+import ./weather { rain_ignores_later_sheets }
 
 // `running` has the contracts that run beyond `day`, with that morning's readers counted.
 pub data Estimate { day: Day, account: Account, till: Int, running: List<Contract> }
 
-pub fn estimate_for(game: Game) -> Estimate {
+fn undisturbed_dawn(game: Game) -> Town {
   require game.day < polling_day
 
+  rained_on(game.planned_town(), game.forecast()[0])
+}
+
+pub fn estimate_for(game: Game) -> Estimate {
+  require game.day < polling_day
+  claim result.day == game.day + 1 and result.till == game.till + result.account.balance()
+  claim result.account.materials == game.cart.price(game.day) and result.account.wages == 300
+
+  // Each contract is paid as on any morning, but for the walls of a night without rivals.
+  claim result.account.earnings.size == game.book.signed.size
+  claim every at, contract in game.book.signed {
+    result.account.earnings[at] == earnings(undisturbed_dawn(game), result.day, contract)
+  }
+
   day = game.day + 1
-  dawn = rained_on(game.planned_town(), game.forecast()[0])
   var book = copy game.book, election = copy game.election
-  account = settle(edit book, edit election, dawn, day, game.cart.price(game.day))
+  account = settle(edit book, edit election, undisturbed_dawn(game), day, game.cart.price(game.day))
   Estimate { day, account, till: game.till + account.balance(), running: book.signed }
 }
 
@@ -48,4 +65,48 @@ pub fn estimate_lines(estimate: Estimate) -> List<Text> {
   }
 
   lines
+}
+
+// The rivals' dice and the later weather have no part in an estimate.
+pub proof fn gives_nothing_away(game: Game, twin: Game) {
+  require game.day < polling_day, game.day == twin.day, game.forecast()[0] == twin.forecast()[0]
+  require game.town == twin.town, game.cart == twin.cart, game.till == twin.till
+  require game.book == twin.book, game.election == twin.election
+  claim if estimate_for(game) returns estimate {
+    if estimate_for(twin) returns twins { estimate == twins }
+  }
+}
+
+// No wall pays more in the morning than was estimated, and one that the rivals left alone pays just
+// that.
+pub proof fn pay_is_foreseen(
+  game: Game,
+  night: Night,
+  foreseen: Town,
+  site: Site,
+  client: Client,
+  rate: Rate,
+  paid: Takings?,
+  estimated: Takings?,
+) {
+  require game.day < polling_day, night == game.tonight(), foreseen == undisturbed_dawn(game)
+  require paid == takings(night.dawn.wall(site), site, game.day + 1, client, rate)
+  require estimated == takings(foreseen.wall(site), site, game.day + 1, client, rate)
+  claim (paid?.pay else 0) <= (estimated?.pay else 0)
+  claim if night.midnight.wall(site).sheets.size == night.dusk.wall(site).sheets.size {
+    paid == estimated
+  }
+
+  (dusk, midnight, dawn) = (night.dusk.wall(site), night.midnight.wall(site), night.dawn.wall(site))
+  rain_ignores_later_sheets(
+    dusk,
+    foreseen.wall(site),
+    midnight,
+    dawn,
+    night.weather,
+    dusk.sheets.size,
+  )
+  rivals.none_is_the_players(night.dusk, night.midnight, site)
+  covering_never_pays(foreseen.wall(site), dawn, site, game.day + 1, client, rate, paid, estimated)
+  prove if midnight.sheets.size == dusk.sheets.size { dawn == foreseen.wall(site) }
 }

@@ -313,6 +313,11 @@ pub fn settle(
   day: Day,
   materials: Size,
 ) -> Account {
+  claim result.earnings.size == (old book).signed.size
+  claim every at, contract in (old book).signed {
+    result.earnings[at] == earnings(town, day, contract)
+  }
+
   all_earnings = book.signed.map(contract => earnings(town, day, contract))
 
   // This step saves a long search.

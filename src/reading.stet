@@ -132,6 +132,14 @@ pub fn takings(wall: Wall, site: Site, day: Day, client: Client, rate: Rate) -> 
     }
   }
 
+  // Every poster of ours has been read and priced, so that a proof can compare two walls.
+  claim every id in 0..wall.sheets.size {
+    if wall.has_up(id, :player, client) {
+      read_sheet(wall, id, site, day) returns _
+        and read_sheet(wall, id, site, day).pay(rate) returns _
+    }
+  }
+
   // Nobody who read the name on a poster of ours is left out of the count.
   claim every id in 0..wall.sheets.size {
     if wall.has_up(id, :player, client) {
@@ -155,4 +163,62 @@ pub fn takings(wall: Wall, site: Site, day: Day, client: Client, rate: Rate) -> 
   reading = read_sheet(wall, best_paid, site, day)
   most_readers = read_sheet(wall, most_read, site, day).readers
   Takings { site, reading, pay: reading.pay(rate), most_readers }
+}
+
+proof fn less_read_pays_less(less: Reading, more: Reading, rate: Rate) {
+  require less.words == more.words, less.words_read <= more.words_read
+  require less.readers == 0 or less.readers == more.readers
+  claim less.pay(rate) <= more.pay(rate)
+}
+
+proof fn covering_only_hides(
+  thin: Wall,
+  thick: Wall,
+  id: Int,
+  site: Site,
+  day: Day,
+  less: Reading,
+  more: Reading,
+) {
+  require thin.sheets.is_prefix_of(thick.sheets), 0 <= id < thin.sheets.size
+  require less == read_sheet(thick, id, site, day), more == read_sheet(thin, id, site, day)
+  claim less.words == more.words
+  claim less.words_read <= more.words_read
+  claim less.readers == 0 or less.readers == more.readers
+
+  prove every strip: Strip {
+    if is_uncovered(thick, id, strip) { is_uncovered(thin, id, strip) }
+  }
+}
+
+// Other crews' sheets, on top of a wall, can't add to what it pays.
+pub proof fn covering_never_pays(
+  thin: Wall,
+  thick: Wall,
+  site: Site,
+  day: Day,
+  client: Client,
+  rate: Rate,
+  paid: Takings?,
+  most: Takings?,
+) {
+  require thin.sheets.is_prefix_of(thick.sheets)
+  require every id in thin.sheets.size..thick.sheets.size {
+    thick.sheets[id].placement.poster.crew is not :player
+  }
+
+  require paid == takings(thick, site, day, client, rate),
+    most == takings(thin, site, day, client, rate)
+  claim (paid?.pay else 0) <= (most?.pay else 0)
+
+  best = paid else return
+  prove every id in 0..thick.sheets.size {
+    if thick.has_up(id, :player, client) and best.reading == read_sheet(thick, id, site, day) {
+      best.reading.pay(rate) <= (most?.pay else 0)
+    }
+  } by {
+    prove thin.has_up(id, :player, client)
+    covering_only_hides(thin, thick, id, site, day, best.reading, read_sheet(thin, id, site, day))
+    less_read_pays_less(best.reading, read_sheet(thin, id, site, day), rate)
+  }
 }

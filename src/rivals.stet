@@ -32,6 +32,20 @@ pub spec fn has_pasted(before: Town, after: Town, crew: Crew, count: Int) -> Boo
   }
 }
 
+// If the player has no more sheets in the town than before, no new one on any wall is the player's.
+pub proof fn none_is_the_players(before: Town, after: Town, site: Site) {
+  require is_pasted_over(before, after), after.sheets_by(:player) == before.sheets_by(:player)
+  claim every id in before.wall(site).sheets.size..after.wall(site).sheets.size {
+    after.wall(site).sheets[id].placement.poster.crew is not :player
+  }
+
+  prove every other: Site {
+    before.wall(other).sheets_by(:player) <= after.wall(other).sheets_by(:player)
+  }
+
+  prove before.wall(site).sheets_by(:player) == after.wall(site).sheets_by(:player)
+}
+
 fn paste_one_of(edit rng: random.Rng, edit town: Town, site: Site, choices: [Placement]) {
   claim any chosen in choices { has_pasted(old town, town, chosen.poster.crew, 1) }
 
