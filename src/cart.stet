@@ -140,12 +140,6 @@ pub fn Cart.do_jobs(self, edit town: Town) {
       is_work_done((old town).wall(site), town.wall(site), site, @jobs[..done])
     }
 
-    invariant every site: Site {
-      if not tears_at(@jobs, site) {
-        (old town).wall(site).sheets.is_prefix_of(town.wall(site).sheets)
-      }
-    }
-
     invariant every earlier in @jobs[..done] {
       if earlier is :tear(site, id) { id < town.wall(site).sheets.size }
     }

@@ -108,5 +108,4 @@ pub proof fn pay_is_foreseen(
   )
   rivals.none_is_the_players(night.dusk, night.midnight, site)
   covering_never_pays(foreseen.wall(site), dawn, site, game.day + 1, client, rate, paid, estimated)
-  prove if midnight.sheets.size == dusk.sheets.size { dawn == foreseen.wall(site) }
 }
