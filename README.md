@@ -24,11 +24,18 @@ Each day you sign contracts, load the cart with jobs and send the crew out. In g
     post crowne station a1 big thick
     post crowne market
     look station
+    estimate
+    estimate station
     go
 
 A post's spot is its top left corner, and the foreman picks one if you don't. `help` lists the
 commands, and `rules` prints [the rules](src/rules.txt). You have 29 nights to grow £30, and £250 is
 a good month. Games aren't saved, but the same number and the same commands replay one.
+
+`estimate` prints tomorrow's account and how your promises would stand, if no other crew came out.
+`estimate WALL` lists every sheet there, however buried, and says for each morning of the forecast
+whether its name `shows` or is `covered`, or whether it `peels` in the rain or is `dragged` down with
+what it was stuck to. A post's reply warns you if that poster won't last the night.
 
 ## What's proved
 **The screen**
@@ -76,15 +83,32 @@ a good month. Games aren't saved, but the same number and the same commands repl
 - The most-read candidate wins, and a tie goes to Hobb and then Quill. On day 30, and not before, the
   winner pays you again just what their posters have earned you. The printed poll is only tested.
 
+**The estimate**
+- Asking changes nothing. The figures of `estimate` depend on neither the rivals' dice nor any weather
+  after tonight's. That `estimate WALL` and the warning give nothing away is only tested.
+- It pays each contract by the morning's own rule, for the walls that your crew and tonight's weather
+  would leave. If you send the cart out as it stands, no wall pays a contract more than that, and one
+  that no other crew pasted on pays just that. Its stakes, thanks and promises, and the printed
+  account, are only tested.
+- `estimate WALL` draws the wall as your crew will leave it. The sheets that it follows lose the same
+  grip, and fall on the same night, whatever the rivals paste over them or you post on later days
+  without tearing there. That's proved a night at a time. The whole three nights, and posts that you
+  add to the cart after asking, are only tested.
+- A sheet `shows` just when it's up with its whole name in view. On the night that it falls, it `peels`
+  if the rain took all its grip, and is otherwise `dragged`, having lost its hold. The printed list,
+  that the command hands it and the morning's picture the right forecast, and the warning on a post
+  are only tested.
+
 ## What's only tested
 Besides what's named above: the crowds' sizes, the mix of weather, the offers, the foreman, the news,
 reading the commands, that a fair order is taken, and that play stops at bankruptcy or on day 30.
 
 A [referee](src/referee.tests) that knows only the printed rules checks the walls, account, contracts
-and poll on each morning's screen, through whole months and drawn orders. The walls are also compared
-with a model that keeps a pile of paper at each spot, and the foreman and Miss Pym with every spot
-that they could have picked. Each offer is tested to have a promise that the cart could keep if
-nothing were covered, and a stake that's no more than those readers would pay.
+and poll on each morning's screen, through whole months and drawn orders. It checks the estimates too,
+with its own model of the rain. The walls are also compared with a model that keeps a pile of paper at
+each spot, and the foreman and Miss Pym with every spot that they could have picked. Each offer is
+tested to have a promise that the cart could keep if nothing were covered, and a stake that's no more
+than those readers would pay.
 
 ## What's checked at run time
 That a poster fits its wall, that a torn sheet exists and that no night follows the end of the game
