@@ -1,6 +1,10 @@
 # Notes
 
 ## Open questions about the spec
+- May `estimate CLIENT` use weather that isn't forecast yet? No. Its ticket asks for every night's rain
+  to the contract's end, up to ten nights off, but rule 15 keeps all but three secret. So it takes the
+  later nights as dry, and says so wherever rain on them could change the readers. Would the owner
+  rather have a worst case there, or give up rule 15?
 - When is a name "covered"? As soon as one of its letters is, even by a copy of the same poster.
 - What is a sheet "stuck to"? Whatever it touched when it was pasted: brick, other sheets or both. It
   never takes hold of what a later fall uncovers, so it falls with the last thing that it touched.
@@ -31,6 +35,8 @@
     that no other crew pasted on pays exactly that.
 15. Asking for an estimate changes nothing, and gives away neither the rivals' plans nor any weather
     beyond the forecast.
+16. `estimate CLIENT` counts readers just as a real morning would count them on those walls.
+17. Its readers and total for tomorrow are those of plain `estimate`.
 
 ## Other rules
 The numbers, and most rules of play, are in src/rules.txt, which the game prints.
@@ -63,7 +69,10 @@ The numbers, and most rules of play, are in src/rules.txt, which the game prints
 
 ### The estimate
 - It supposes that my crew does what's on the cart, that no other crew comes out, and that the
-  weather is as forecast. It's free, and is shortened and refused like `look`.
+  weather is as forecast. It's free.
+- A word after `estimate` that could begin a wall's name means that wall, and otherwise a client, so
+  `e m` is the market and `e mo` is MOLAR. A client with no running contract is refused as for a post.
+  Any other word, even an old campaign's name, is asked to name a client or a wall.
 - `estimate` prints tomorrow's account, with the stakes that fall due. On the last night it has the
   mayor's thanks, with the election counted on the estimate's walls.
 - If that leaves me in debt, it ends with "That would bankrupt you." Otherwise it lists each contract
@@ -77,5 +86,12 @@ The numbers, and most rules of play, are in src/rules.txt, which the game prints
 - A sheet that's up `shows` if its whole name does, and is otherwise `covered`. It `peels` on the night
   that rain takes the last of its grip, even if its hold falls too. It's `dragged` if it had grip left
   but lost its last hold. On later mornings it's `-`.
+- `estimate CLIENT` has a line for each morning from tomorrow to the contract's last, even once the
+  promise is reached: that morning's readers, from its own crowds, my total with them, and the promise.
+  Nobody pastes or tears after my crew tonight. It ends by saying that the stake is won, or how far
+  short I fall and that it's lost. The till plays no part.
+- The nights beyond the forecast are taken as dry. If any weather on them could change what some wall
+  adds to the promise, those mornings come after the line "The forecast ends there, and rain could
+  change the rest. If it stays dry:". Otherwise there's no such line.
 - If tonight's weather would bring down a poster that I've just ordered, either way, the reply ends
   with "That won't last the night." The order stands, and the foreman pays the weather no heed.
