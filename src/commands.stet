@@ -8,13 +8,16 @@ import ./wall { wall_height, wall_width }
 // With no corner, the foreman chooses one.
 pub data Posting { client: Client, site: Site, corner: Spot?, format: Format, paste: Paste }
 
+// What an estimate is asked about.
+pub type Subject = wall(Site) | client(Client)
+
 pub type Command =
   | accept(Client)
   | post(Posting)
   | tear(Site, Spot)
   | undo
   | look(Site?)
-  | estimate(Site?)
+  | estimate(Subject?)
   | contracts
   | go
   | help
@@ -27,7 +30,7 @@ pub table Verb | usage: Str                              | purpose: Str {
   tear         | "tear WALL SPOT"                        | "pull down a sheet, once a night"
   undo         | "undo"                                  | "take back the last post or tear"
   look         | "look [WALL]"                           | "see the walls, or one and its layers"
-  estimate     | "estimate [WALL]"                       | "foresee the pay, or a wall's falls"
+  estimate     | "estimate [WALL or CLIENT]"             | "foresee the pay, falls or a promise"
   contracts    | "contracts"                             | "see your contracts and the offers"
   go           | "go"                                    | "send the crew out, and go to bed"
   rules        | "rules"                                 | "learn about pay, rain and rivals"
@@ -35,7 +38,13 @@ pub table Verb | usage: Str                              | purpose: Str {
   quit         | "quit"                                  | "give up the business"
 }
 
-pub type Mistake = unknown_verb | usage(Verb) | unknown_client | unknown_wall | bad_spot
+pub type Mistake =
+  | unknown_verb
+  | usage(Verb)
+  | unknown_client
+  | unknown_wall
+  | unknown_subject
+  | bad_spot
 
 // Any word can be cut short, since no two of a kind begin with the same letter.
 fn parse_client(word: Str) -> Client {
@@ -45,6 +54,13 @@ fn parse_client(word: Str) -> Client {
 
 fn parse_site(word: Str) -> Site {
   Site.all.first_where(site => site.name.starts_with(word)) else fail Mistake.unknown_wall
+}
+
+// A word that could begin both means the wall.
+fn parse_subject(word: Str) -> Subject {
+  Subject.wall(parse_site(word)) catch _ {
+    Subject.client(parse_client(word)) catch _ { fail Mistake.unknown_subject }
+  }
 }
 
 // A spot is a row's letter and a column's number, as in "c12".
@@ -91,7 +107,7 @@ pub fn parse_command(line: Str) -> Command? {
     (:look, []) => :look(none)
     (:look, [site]) => :look(parse_site(site))
     (:estimate, []) => :estimate(none)
-    (:estimate, [site]) => :estimate(parse_site(site))
+    (:estimate, [subject]) => :estimate(parse_subject(subject))
     (:contracts, []) => :contracts
     (:go, []) => :go
     (:rules, []) => :rules

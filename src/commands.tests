@@ -25,6 +25,18 @@ test "one letter is enough for every verb but quit, and for every client and wal
   expect parse_command("quit") == :quit
 }
 
+test "an estimate's word means a wall if it could begin one, and otherwise a client" {
+  for site in Site.all {
+    expect parse_command("e {site.name[..1]}") == :estimate(Subject.wall(site))
+  }
+
+  for client in paying_clients {
+    expect parse_command("e {client.name[..2]}") == :estimate(Subject.client(client))
+  }
+
+  expect parse_command("e {each("jumbo", "old_hobb", "markets", "molars")}") fails :unknown_subject
+}
+
 test "mistakes are told apart" {
   expect parse_command(" ") is none
   expect parse_command("dance") fails :unknown_verb

@@ -341,6 +341,10 @@ test "an estimate or a warning gives away neither the rivals' dice nor the later
       expect reply_to(edit game, [line]) == reply_to(edit twin, [line])
     }
 
+    for line in game.clients().map(signed => "estimate {signed.name}") {
+      expect reply_to(edit game, [line]) == reply_to(edit twin, [line])
+    }
+
     _ = game.pass_night()
   }
 }

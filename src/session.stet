@@ -12,6 +12,7 @@ import ./picture {
   shows_site, shows_town, site_picture, site_stays_shown, spot_name, town_picture, town_stays_shown,
 }
 import ./poster { Poster, Spot }
+import ./prospect { prospect_for, prospect_lines }
 import ./reports { account_lines, book_lines, cart_line, forecast_line, money, poll_line }
 import ./survey { survey_lines }
 import ./town { Day, Site, Town, polling_day, weekday_name }
@@ -182,10 +183,11 @@ spec fn shows_its_walls(lines: [Text], command: Command, before: Game, after: Ga
   match command {
     :go => shows_town(lines, 4, after.town, crowd_day(after))
     :look(none) => shows_town(lines, 1, after.planned_town(), crowd_day(after))
-    :look(some(site)) | :estimate(some(site)) | :tear(site, _) => previews(lines, after, site)
+    :look(some(site)) | :estimate(some(:wall(site))) | :tear(site, _) =>
+      previews(lines, after, site)
     :post(posting) => previews(lines, after, posting.site)
     :undo => before.cart.jobs.last() is not some(job) or previews(lines, after, job.site())
-    :accept(_) | :estimate(none) | :contracts | :rules | :help | :quit => true
+    :accept(_) | :estimate(none | some(:client(_))) | :contracts | :rules | :help | :quit => true
   }
 }
 
@@ -245,8 +247,12 @@ fn obey(edit game: Game, command: Command) -> Reply {
     :look(none) => walls_lines(game.planned_town(), crowd_day(game))
     :look(some(site)) => survey_lines(game.planned_town(), site, crowd_day(game))
     :estimate(none) => estimate_lines(estimate_for(game))
-    :estimate(some(site)) => {
+    :estimate(some(:wall(site))) => {
       outlook_lines(game.planned_town(), site, crowd_day(game), game.forecast())
+    }
+    :estimate(some(:client(client))) => {
+      contract = game.book.contract_for(client) else fail Refusal.no_contract(client)
+      prospect_lines(prospect_for(game, contract))
     }
     :contracts => agenda(game)
     :rules => rules_text.lines().map(line => "{line}")
@@ -262,11 +268,13 @@ fn obey(edit game: Game, command: Command) -> Reply {
 }
 
 fn mistake_text(mistake: Mistake) -> Text {
+  walls = Site.all.map(site => site.name).join(", ")
   match mistake {
     :unknown_verb => "The crew looks blank. Try \"help\"."
     :usage(verb) => "Say it like this: {verb.usage}"
     :unknown_client => "There's no such client. \"contracts\" lists yours, and today's offers."
-    :unknown_wall => "The walls are {Site.all.map(site => site.name).join(", ")}."
+    :unknown_wall => "The walls are {walls}."
+    :unknown_subject => "Name a client, or a wall: {walls}."
     :bad_spot => "A spot is a row from A to I and a column from 1 to 36, such as d12."
   }
 }

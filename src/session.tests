@@ -91,8 +91,9 @@ test "a refusal says why, and changes nothing" {
     ("tear park a1", "The crew only has time to tear down one sheet a night."),
     ("accept xavier", "There's no such client. \"contracts\" lists yours, and today's offers."),
     ("look moon", "The walls are station, market, docks, tavern, park, chapel."),
-    ("estimate moon", "The walls are station, market, docks, tavern, park, chapel."),
-    ("estimate park now", "Say it like this: estimate [WALL]"),
+    ("estimate moon", "Name a client, or a wall: station, market, docks, tavern, park, chapel."),
+    ("estimate {other.name}", "You have no contract with {other.title}."),
+    ("estimate park now", "Say it like this: estimate [WALL or CLIENT]"),
     ("tear park j1", "A spot is a row from A to I and a column from 1 to 36, such as d12."),
     ("tear park", "Say it like this: tear WALL SPOT"),
     ("tear market a1", "There's only brick there."),
@@ -125,7 +126,7 @@ test "estimate follows look in the help, and can be cut short" {
   help = answer(edit game, "help").lines
   look = help.find_where(line => line.starts_with("  look")) else panic("no look")
   expect help[look + 1]
-    == "  estimate [WALL]                        foresee the pay, or a wall's falls"
+    == "  estimate [WALL or CLIENT]              foresee the pay, falls or a promise"
   expect reply_to(edit game, ["e"]) == """
     Day 2, if no other crew comes out:
     ESTIMATE

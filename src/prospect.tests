@@ -1,0 +1,189 @@
+import ./samples { last_night, reply_to }
+
+test "a second copy on a wall adds no readers, and a poster on another wall does" {
+  var game = Game(7)
+  expect reply_to(edit game, ["accept barnaby", "estimate barnaby"]) == """
+    BARNABY, if nobody pastes or tears after your crew tonight:
+      Day 2: +0 makes 0 of 1,600.
+      Day 3: +0 makes 0 of 1,600.
+      Day 4: +0 makes 0 of 1,600.
+    That's 1,600 short, and loses the £4.50 stake.
+    """
+  expect reply_to(edit game, ["post barnaby tavern d1 big", "estimate barnaby"]) == """
+    BARNABY, if nobody pastes or tears after your crew tonight:
+      Day 2: +500 makes 500 of 1,600.
+      Day 3: +500 makes 1,000 of 1,600.
+      Day 4: +500 makes 1,500 of 1,600.
+    That's 100 short, and loses the £4.50 stake.
+    """
+  expect reply_to(edit game, ["post barnaby tavern d21", "estimate barnaby"]) == """
+    BARNABY, if nobody pastes or tears after your crew tonight:
+      Day 2: +500 makes 500 of 1,600.
+      Day 3: +500 makes 1,000 of 1,600.
+      Day 4: +500 makes 1,500 of 1,600.
+    That's 100 short, and loses the £4.50 stake.
+    """
+  expect reply_to(edit game, ["post barnaby park a1", "estimate barnaby"]) == """
+    BARNABY, if nobody pastes or tears after your crew tonight:
+      Day 2: +620 makes 620 of 1,600.
+      Day 3: +620 makes 1,240 of 1,600.
+      Day 4: +620 makes 1,860 of 1,600.
+    That wins the £4.50 stake.
+    """
+  expect reply_to(edit game, ["undo", "estimate barnaby"]) == """
+    BARNABY, if nobody pastes or tears after your crew tonight:
+      Day 2: +500 makes 500 of 1,600.
+      Day 3: +500 makes 1,000 of 1,600.
+      Day 4: +500 makes 1,500 of 1,600.
+    That's 100 short, and loses the £4.50 stake.
+    """
+}
+
+test "a promise that's just reached wins the stake" {
+  var game = Game(9)
+  _ = reply_to(edit game, ["accept flambeau", "post flambeau tavern d1 big"])
+  expect reply_to(edit game, ["estimate flambeau"]) == """
+    FLAMBEAU, if nobody pastes or tears after your crew tonight:
+      Day 2: +500 makes 500 of 1,500.
+      Day 3: +500 makes 1,000 of 1,500.
+      Day 4: +500 makes 1,500 of 1,500.
+    That wins the £3.50 stake.
+    """
+}
+
+test "a name that the rain uncovers is read from that morning on" {
+  var game = Game(29)
+  _ = reply_to(edit game, [
+    "accept barnaby",
+    "accept quill",
+    "post barnaby tavern d1 thick",
+    "post quill tavern d8",
+    "post barnaby station d1 big",
+  ])
+  expect reply_to(edit game, ["estimate barnaby"]) == """
+    BARNABY, if nobody pastes or tears after your crew tonight:
+      Day 2: +450 makes 450 of 1,900.
+      Day 3: +450 makes 900 of 1,900.
+      Day 4: +750 makes 1,650 of 1,900.
+    That's 250 short, and loses the £6.00 stake.
+    """
+}
+
+test "each morning has its own crowds, up to the contract's last and no further" {
+  var game = Game(3)
+  _ = reply_to(edit game, [
+    "accept quill",
+    "post quill market a1",
+    "post quill docks a1",
+    "go",
+    "go",
+    "go",
+    "post quill market d1 big",
+    "post quill chapel d1",
+  ])
+  expect reply_to(edit game, ["estimate quill"]) == """
+    QUILL, if nobody pastes or tears after your crew tonight:
+      Day 5: +970 makes 2,530 of 3,800.
+      Day 6: +1,560 makes 4,090 of 3,800.
+      Day 7: +140 makes 4,230 of 3,800.
+    That wins the £7.00 stake.
+    """
+  _ = reply_to(edit game, ["go", "go"])
+  expect reply_to(edit game, ["estimate quill"]) == """
+    QUILL, if nobody pastes or tears after your crew tonight:
+      Day 7: +140 makes 3,950 of 3,800.
+    That wins the £7.00 stake.
+    """
+  expect reply_to(edit game, ["go", "estimate quill"]) == "You have no contract with QUILL."
+}
+
+test "a poster that falls is read no more, and a tear on the cart is allowed for" {
+  var game = Game(4)
+  _ = reply_to(edit game, [
+    "accept zamboni",
+    "accept barnaby",
+    "post zamboni tavern d1 big",
+    "post barnaby tavern e2 thick",
+  ])
+  expect reply_to(edit game, ["estimate zamboni"]) == """
+    ZAMBONI, if nobody pastes or tears after your crew tonight:
+      Day 2: +0 makes 0 of 2,000.
+      Day 3: +0 makes 0 of 2,000.
+      Day 4: +0 makes 0 of 2,000.
+    That's 2,000 short, and loses the £6.00 stake.
+    """
+  expect reply_to(edit game, ["estimate barnaby"]) == """
+    BARNABY, if nobody pastes or tears after your crew tonight:
+      Day 2: +300 makes 300 of 1,400.
+      Day 3: +0 makes 300 of 1,400.
+      Day 4: +0 makes 300 of 1,400.
+    That's 1,100 short, and loses the £4.00 stake.
+    """
+  expect reply_to(edit game, ["tear tavern e2", "estimate zamboni"]) == """
+    ZAMBONI, if nobody pastes or tears after your crew tonight:
+      Day 2: +500 makes 500 of 2,000.
+      Day 3: +0 makes 500 of 2,000.
+      Day 4: +0 makes 500 of 2,000.
+    That's 1,500 short, and loses the £6.00 stake.
+    """
+  expect reply_to(edit game, ["estimate barnaby"]) == """
+    BARNABY, if nobody pastes or tears after your crew tonight:
+      Day 2: +0 makes 0 of 1,400.
+      Day 3: +0 makes 0 of 1,400.
+      Day 4: +0 makes 0 of 1,400.
+    That's 1,400 short, and loses the £4.00 stake.
+    """
+}
+
+test "a client's name can be cut short, unless that could be a wall's" {
+  var game = Game(2)
+  expect reply_to(edit game, ["accept barnaby", "post barnaby park d1", "E B"]) == """
+    BARNABY, if nobody pastes or tears after your crew tonight:
+      Day 2: +180 makes 180 of 1,600.
+      Day 3: +180 makes 360 of 1,600.
+      Day 4: +180 makes 540 of 1,600.
+    That's 1,060 short, and loses the £5.00 stake.
+    """
+  expect reply_to(edit game, ["e m"]).starts_with("  MARKET: 600")
+  expect reply_to(edit game, ["e mo"]) == "You have no contract with MOLAR."
+  expect reply_to(edit game, ["e c"]).starts_with("  CHAPEL: 300")
+  expect reply_to(edit game, ["e cr"]) == "You have no contract with CROWNE."
+  expect reply_to(edit game, ["estimate jumbo"])
+    == "Name a client, or a wall: station, market, docks, tavern, park, chapel."
+  expect reply_to(edit game, ["estimate barnaby park"])
+    == "Say it like this: estimate [WALL or CLIENT]"
+}
+
+test "a contract is followed beyond the forecast, to its last morning" {
+  var game = Game(1)
+  expect reply_to(edit game, ["accept crowne", "post crowne station e1 big", "e crowne"]) == """
+    CROWNE, if nobody pastes or tears after your crew tonight:
+      Day 2: +900 makes 900 of 4,600.
+      Day 3: +900 makes 1,800 of 4,600.
+      Day 4: +900 makes 2,700 of 4,600.
+      Day 5: +900 makes 3,600 of 4,600.
+      Day 6: +500 makes 4,100 of 4,600.
+      Day 7: +200 makes 4,300 of 4,600.
+      Day 8: +900 makes 5,200 of 4,600.
+      Day 9: +900 makes 6,100 of 4,600.
+    That wins the £8.00 stake.
+    """
+}
+
+test "a contract is followed to its end, even if tonight would bankrupt me" {
+  var game = Game(1)
+  for _ in 0..10 { _ = reply_to(edit game, ["go"]) }
+  contract = game.accept(game.book.offers[0].client)
+  lines = reply_to(edit game, ["estimate {contract.client.name}"]).lines().map(line => "{line}")
+  expect game.till == 0 and lines.size == contract.last_day - 11 + 2
+  expect lines.last()?.ends_with(" short, and loses the {money(contract.stake)} stake.") == true
+}
+
+test "the last night's estimate for a client is polling day's" {
+  var game = last_night()
+  expect reply_to(edit game, ["estimate hobb"]) == """
+    HOBB, if nobody pastes or tears after your crew tonight:
+      Day 30: +1,050 makes 3,630 of 2,700.
+    That wins the £10.00 stake.
+    """
+}
