@@ -1,6 +1,7 @@
 import ./cart
 import ./picture { wall_row }
 import ./poster { Crew }
+import ./prospect { prospect_for }
 import ./reading { is_name_legible, read_sheet }
 import ./reports
 import ./samples { AnyPlacement, big, pasted_by, reply_to, small }
@@ -343,6 +344,33 @@ test "an estimate or a warning gives away neither the rivals' dice nor the later
 
     for line in game.clients().map(signed => "estimate {signed.name}") {
       expect reply_to(edit game, [line]) == reply_to(edit twin, [line])
+    }
+
+    _ = game.pass_night()
+  }
+}
+
+test "unless it says otherwise, a client's estimate is true of the weather that really comes" (
+  seed: Int,
+  site: Site,
+  nights: [[Order; 3]; 8],
+) {
+  var game = Game(seed)
+  game.till = 100_000
+  for orders in nights {
+    for order in orders { game.try_order(Order { ..order, site }) }
+    for contract in game.book.signed {
+      prospect = prospect_for(game, contract)
+      var town = game.planned_town()
+      for day in game.day + 1..=contract.last_day {
+        if prospect.unsure_from == day {
+          expect day == game.day + 4
+          break
+        }
+
+        town = rained_on(town, game.nights[day - 2])
+        expect prospect.gains[day - game.day - 1] == earnings(town, day, contract).readers()
+      }
     }
 
     _ = game.pass_night()

@@ -1,12 +1,16 @@
 // How one promise would end, if nobody pastes or tears after the player's crew tonight.
 import ./contracts { Contract }
 import ./game { Game, earnings, rained_on }
+import ./reading { takings }
 import ./reports { money }
-import ./town { Day, Town }
-import ./weather { Weather }
+import ./town { Day, Site, Town }
+import ./wall { Wall }
+import ./weather { Weather, after_rain }
 
-// `gains` has the readers of each morning from `first_day` to the contract's last.
-pub data Prospect { contract: Contract, first_day: Day, gains: List<Size> }
+// `gains` has the readers of each morning from `first_day` to the contract's last. If rain
+// that isn't forecast yet could change them, `unsure_from` is the first morning beyond the
+// forecast.
+pub data Prospect { contract: Contract, first_day: Day, gains: List<Size>, unsure_from: Day? }
 
 // The town as it is, and then on the morning after each of so many nights. The weather beyond the
 // forecast is a secret, so those nights are taken as dry.
@@ -19,16 +23,45 @@ fn foreseen_towns(town: Town, forecast: [Weather], nights: Size) -> List<Town> {
   towns
 }
 
+fn readers_on(wall: Wall, site: Site, day: Day, contract: Contract) -> Size {
+  takings(wall, site, day, contract.client, contract.rate)?.most_readers else 0
+}
+
+// Whether any weather could change what a wall adds to a promise, from the morning of `first_day`.
+// The wettest nights aren't enough to try: a drizzle can uncover a name that a downpour brings
+// down.
+fn could_rain_matter(wall: Wall, site: Site, first_day: Day, contract: Contract) -> Bool {
+  if wall.ids_of(:player, contract.client).is_empty() { return false }
+
+  var possible: List<Wall> = [wall]
+  for day in first_day..=contract.last_day {
+    for dusk in copy possible {
+      for weather in Weather.all { possible.push_unique(after_rain(dusk, weather)) }
+    }
+
+    if_dry = readers_on(wall, site, day, contract)
+    if possible.any(dawn => readers_on(dawn, site, day, contract) != if_dry) { return true }
+  }
+
+  false
+}
+
 pub fn prospect_for(game: Game, contract: Contract) -> Prospect {
   require game.day < contract.last_day
 
   (first_day, nights) = (game.day + 1, contract.last_day - game.day)
-  towns = foreseen_towns(game.planned_town(), game.forecast(), nights)
+  forecast = game.forecast()
+  towns = foreseen_towns(game.planned_town(), forecast, nights)
   gains = List.filled_by(nights, night => {
     earnings(towns[night + 1], first_day + night, contract).readers()
   })
 
-  Prospect { contract, first_day, gains }
+  beyond = first_day + forecast.size
+  is_unsure = beyond <= contract.last_day
+    and Site.all.any(
+      site => could_rain_matter(towns[forecast.size].wall(site), site, beyond, contract)
+    )
+  Prospect { contract, first_day, gains, unsure_from: if is_unsure { beyond } else { none } }
 }
 
 fn verdict_line(contract: Contract) -> Text {
@@ -44,9 +77,14 @@ pub fn prospect_lines(prospect: Prospect) -> List<Text> {
     "{contract.client.title}, if nobody pastes or tears after your crew tonight:",
   ]
   for night, gain in prospect.gains {
+    day = prospect.first_day + night
+    if prospect.unsure_from == day {
+      lines.push("The forecast ends there, and rain could change the rest. If it stays dry:")
+    }
+
     contract.readers += gain
     total = "{contract.readers.with_commas()} of {contract.promised.with_commas()}"
-    lines.push("  Day {prospect.first_day + night}: +{gain.with_commas()} makes {total}.")
+    lines.push("  Day {day}: +{gain.with_commas()} makes {total}.")
   }
 
   lines + [verdict_line(contract)]

@@ -1,4 +1,4 @@
-import ./samples { last_night, reply_to }
+import ./samples { last_night, reply_to, small }
 
 test "a second copy on a wall adds no readers, and a poster on another wall does" {
   var game = Game(7)
@@ -186,4 +186,54 @@ test "the last night's estimate for a client is polling day's" {
       Day 30: +1,050 makes 3,630 of 2,700.
     That wins the £10.00 stake.
     """
+}
+
+test "the mornings beyond the forecast are marked if rain could change them" {
+  var game = Game(1)
+  _ = reply_to(edit game, ["accept crowne", "post crowne station e1 big", "post crowne docks e12"])
+  expect reply_to(edit game, ["e crowne"]) == """
+    CROWNE, if nobody pastes or tears after your crew tonight:
+      Day 2: +1,110 makes 1,110 of 4,600.
+      Day 3: +1,110 makes 2,220 of 4,600.
+      Day 4: +1,110 makes 3,330 of 4,600.
+    The forecast ends there, and rain could change the rest. If it stays dry:
+      Day 5: +1,110 makes 4,440 of 4,600.
+      Day 6: +620 makes 5,060 of 4,600.
+      Day 7: +230 makes 5,290 of 4,600.
+      Day 8: +1,110 makes 6,400 of 4,600.
+      Day 9: +1,110 makes 7,510 of 4,600.
+    That wins the £8.00 stake.
+    """
+}
+
+fn molar_until(last_day: Day) -> Contract {
+  Contract { client: :molar, rate: 30, last_day, promised: 4000, stake: 600 }
+}
+
+test "rain only matters if there are nights enough for it to bring a sheet down" {
+  (below, above) = each(
+    (small(:jumbo, 0, 3, :bygone), small(:molar, 0, 3)),
+    (small(:molar, 0, 3), small(:hobb, 0, 3, :grubb)),
+  )
+  var wall = Wall()
+  wall.paste(below, 6)
+  wall.paste(above, 6)
+  expect not could_rain_matter(wall, :park, 5, molar_until(6))
+  expect could_rain_matter(wall, :park, 5, molar_until(7))
+}
+
+test "rain doesn't matter if the copy that it uncovers has as many readers" {
+  var wall = Wall()
+  for _ in 0..3 { wall.paste(small(:molar, 0, 3), 6) }
+  expect not could_rain_matter(wall, :park, 5, molar_until(11))
+}
+
+test "rain matters if a drizzle would uncover a name, though a downpour would bring it down" {
+  var wall = Wall()
+  wall.paste(small(:jumbo, 0, 3, :bygone), 6)
+  wall.paste(small(:molar, 0, 3), 2)
+  wall.paste(small(:hobb, 0, 3, :grubb), 2)
+  expect Weather.all.map(weather => readers_on(after_rain(wall, weather), :park, 5, molar_until(5)))
+    == [0, 90, 0]
+  expect could_rain_matter(wall, :park, 5, molar_until(5))
 }
