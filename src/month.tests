@@ -3,7 +3,7 @@ import ./cart { Paste }
 import ./estimate { estimate_for }
 import ./game { Game, earnings }
 import ./picture { spot_name }
-import ./referee { Referee, check_outlook }
+import ./referee { Referee, check_outlook, check_prospect }
 import ./samples { AnyPlacement, pasted_by }
 import ./session { answer }
 import ./town { Site }
@@ -70,7 +70,18 @@ test "steady work sees out the month in profit, and every morning's account adds
 
 // Returns the morning's screen, once the referee has checked it and the estimates before it.
 fn refereed_night(edit game: Game, edit referee: Referee) -> List<Text> {
-  referee.check_estimate(answer(edit game, "estimate").lines, game)
+  estimate = answer(edit game, "estimate").lines
+  referee.check_estimate(estimate, game)
+  for contract in copy game.book.signed {
+    prospect = answer(edit game, "estimate {contract.client.name}").lines
+    check_prospect(prospect, game, contract)
+
+    // Plain `estimate` has the same readers and total for tomorrow, if it lists the promise.
+    promise =
+      estimate.first_where(line => line.starts_with("  {contract.client.title}: ")) else continue
+    expect promise.contains(prospect[1].cut(':').1 else panic("no morning"))
+  }
+
   site = game.cart.jobs.last()?.site() else Site.market
   check_outlook(answer(edit game, "estimate {site.name}").lines, game, site)
 

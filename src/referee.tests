@@ -297,6 +297,57 @@ fn promise_text(contract: Contract, gained: Int, day: Int) -> Text {
   "{progress} Then {need.with_commas()} a morning to day {contract.last_day}."
 }
 
+// The reply to "estimate CLIENT", if every night beyond the forecast had the `later` weather.
+fn prospect_text(game: Game, contract: Contract, later: Weather) -> List<Text> {
+  town = game.planned_town()
+  var gains = List.filled(contract.last_day - game.day, 0)
+  for site in Site.all {
+    var sheets = copy town.wall(site).sheets
+    ours = town.wall(site).ids_of(:player, contract.client)
+    if ours.is_empty() { continue }
+
+    for night, edit gain in gains {
+      sheets = soaked(sheets, if night < 3 { game.forecast()[night] } else { later }).0
+      (view, day) = (view_of(sheets), game.day + 1 + night)
+      gain += ours
+          .map(id => view.sighting(sheets[id].placement.poster, id, site, day).readers)
+          .max()
+        else 0
+    }
+  }
+
+  var lines: List<Text> = [
+    "{contract.client.title}, if nobody pastes or tears after your crew tonight:",
+  ]
+  for night, gain in gains {
+    total = contract.readers + gains[..night + 1].sum()
+    progress = "{total.with_commas()} of {contract.promised.with_commas()}"
+    lines.push("  Day {game.day + 1 + night}: +{gain.with_commas()} makes {progress}.")
+  }
+
+  short = contract.promised - contract.readers - gains.sum()
+  verdict: Text = if short > 0 {
+    "That's {short.with_commas()} short, and loses"
+  } else {
+    "That wins"
+  }
+
+  lines + ["{verdict} the {pounds(contract.stake)} stake."]
+}
+
+// Checks the reply to "estimate CLIENT". One that doesn't warn has to be right in wet weather too.
+pub fn check_prospect(screen: [Text], game: Game, contract: Contract) {
+  var expected = prospect_text(game, contract, :dry)
+  warning = "The forecast ends there, and rain could change the rest. If it stays dry:"
+  if contract.last_day > game.day + 3 and screen.has(warning) {
+    expected.insert(4, warning)
+  } else {
+    expect screen == prospect_text(game, contract, :downpour)
+  }
+
+  expect screen == expected
+}
+
 table crew_word(crew: Crew) -> Str {
   :player => "yours"
   :grubb  => "Grubb"

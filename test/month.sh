@@ -16,6 +16,9 @@ for night in $(seq 29); do
     echo "look $wall"
     echo "estimate $wall"
   done
+  for client in hobb quill astor zamboni barnaby flambeau yankle molar crowne; do
+    echo "estimate $client"
+  done
   echo estimate
   echo go
 done > moves
