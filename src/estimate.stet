@@ -1,7 +1,7 @@
 // Tomorrow's account, supposing that no other crew comes out tonight.
 import ./clients { Client }
 import ./contracts { Contract }
-import ./game { Account, Game, Night, earnings, rained_on, settle }
+import ./game { Account, Game, Night, earnings, is_credited, rained_on, settle }
 import ./reading { Rate, Takings, covering_never_pays, takings }
 import ./reports { account_lines }
 import ./rivals
@@ -26,6 +26,15 @@ pub fn estimate_for(game: Game) -> Estimate {
   claim result.account.earnings.size == game.book.signed.size
   claim every at, contract in game.book.signed {
     result.account.earnings[at] == earnings(undisturbed_dawn(game), result.day, contract)
+  }
+
+  // A promise that runs on has gained just those readers.
+  claim every at, contract in game.book.signed {
+    every running in result.running {
+      if running.client == contract.client {
+        is_credited(contract, running, result.account.earnings[at])
+      }
+    }
   }
 
   day = game.day + 1

@@ -1,11 +1,12 @@
 // How one promise would end, if nobody pastes or tears after the player's crew tonight.
 import ./contracts { Contract }
+import ./estimate { estimate_for }
 import ./game { Game, earnings, rained_on }
 import ./reading { takings }
 import ./reports { money }
-import ./town { Day, Site, Town }
+import ./town { Day, Site, Town, polling_day }
 import ./wall { Wall }
-import ./weather { Weather, after_rain }
+import ./weather { Weather, after_rain, is_rained_on }
 
 // `gains` has the readers of each morning from `first_day` to the contract's last. If rain
 // that isn't forecast yet could change them, `unsure_from` is the first morning beyond the
@@ -15,6 +16,12 @@ pub data Prospect { contract: Contract, first_day: Day, gains: List<Size>, unsur
 // The town as it is, and then on the morning after each of so many nights. The weather beyond the
 // forecast is a secret, so those nights are taken as dry.
 fn foreseen_towns(town: Town, forecast: [Weather], nights: Size) -> List<Town> {
+  claim result.size == nights + 1 and result[0] == town
+  claim every night in 0..nights {
+    result[night + 1]
+      == rained_on(result[night], if night < forecast.size { forecast[night] } else { :dry })
+  }
+
   var towns: List<Town> = [town]
   for night in 0..nights {
     towns.push(rained_on(towns[night], forecast.get(night) else :dry))
@@ -48,6 +55,14 @@ fn could_rain_matter(wall: Wall, site: Site, first_day: Day, contract: Contract)
 
 pub fn prospect_for(game: Game, contract: Contract) -> Prospect {
   require game.day < contract.last_day
+  claim result.contract == contract and result.first_day == game.day + 1
+  claim result.gains.size == contract.last_day - game.day
+
+  // Each morning is counted by a real morning's rule, with that day's crowds.
+  claim every night, gain in result.gains {
+    towns = foreseen_towns(game.planned_town(), game.forecast(), result.gains.size)
+    gain == earnings(towns[night + 1], game.day + 1 + night, contract).readers()
+  }
 
   (first_day, nights) = (game.day + 1, contract.last_day - game.day)
   forecast = game.forecast()
@@ -88,4 +103,28 @@ pub fn prospect_lines(prospect: Prospect) -> List<Text> {
   }
 
   lines + [verdict_line(contract)]
+}
+
+// Tomorrow's readers, and the total with them, are those of plain `estimate`.
+pub proof fn agrees_with_estimate(game: Game, at: Int) {
+  require 0 <= at < game.book.signed.size, game.day < game.book.signed[at].last_day
+  claim if prospect_for(game, game.book.signed[at]) returns prospect {
+    if estimate_for(game) returns estimate {
+      prospect.gains[0] == estimate.account.earnings[at].readers()
+        and every running in estimate.running {
+          if running.client == prospect.contract.client {
+            running.readers == prospect.contract.readers + prospect.gains[0]
+          }
+        }
+    }
+  }
+}
+
+// The till, the rivals' dice and the weather beyond the forecast have no part in a prospect.
+pub proof fn keeps_the_secrets(game: Game, twin: Game, contract: Contract) {
+  require game.day < contract.last_day, game.day == twin.day, game.forecast() == twin.forecast()
+  require game.town == twin.town, game.cart == twin.cart
+  claim if prospect_for(game, contract) returns prospect {
+    if prospect_for(twin, contract) returns twins { prospect == twins }
+  }
 }
