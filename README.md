@@ -26,6 +26,7 @@ Each day you sign contracts, load the cart with jobs and send the crew out. In g
     look station
     estimate
     estimate station
+    estimate crowne
     go
 
 A post's spot is its top left corner, and the foreman picks one if you don't. `help` lists the
@@ -36,6 +37,10 @@ a good month. Games aren't saved, but the same number and the same commands repl
 `estimate WALL` lists every sheet there, however buried, and says for each morning of the forecast
 whether its name `shows` or is `covered`, or whether it `peels` in the rain or is `dragged` down with
 what it was stuck to. A post's reply warns you if that poster won't last the night.
+
+`estimate CLIENT` follows one contract to its last morning, if nobody pastes or tears after your crew
+tonight, and says whether you'd win the stake. It knows no more of the weather than you do, so it takes
+the nights beyond the forecast as dry, and tells you if rain on them could change the readers.
 
 ## What's proved
 **The screen**
@@ -98,6 +103,12 @@ what it was stuck to. A post's reply warns you if that poster won't last the nig
   if the rain took all its grip, and is otherwise `dragged`, having lost its hold. The printed list,
   that the command hands it and the morning's picture the right forecast, and the warning on a post
   are only tested.
+- `estimate CLIENT` counts the readers of each morning to the contract's last by the morning's own
+  rule, with that day's crowds. Its walls are those that your crew will leave, after the forecast's
+  weather and then dry nights. Tomorrow's readers, and your total with them, are those of `estimate`.
+  Its figures, and whether it says that rain could change them, depend on neither the till, the rivals'
+  dice nor any weather beyond the forecast. That it says so when it should, that it picks the right
+  contract, and the printed lines, with their running totals and the stake, are only tested.
 
 ## What's only tested
 Besides what's named above: the crowds' sizes, the mix of weather, the offers, the foreman, the news,
