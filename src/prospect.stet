@@ -4,9 +4,9 @@ import ./estimate { estimate_for }
 import ./game { Game, earnings, rained_on }
 import ./reading { takings }
 import ./reports { money }
-import ./town { Day, Site, Town, polling_day }
+import ./town { Day, Site, Town }
 import ./wall { Wall }
-import ./weather { Weather, after_rain, is_rained_on }
+import ./weather { Weather, after_rain }
 
 // `gains` has the readers of each morning from `first_day` to the contract's last. If rain
 // that isn't forecast yet could change them, `unsure_from` is the first morning beyond the
