@@ -43,11 +43,17 @@ tonight, and says whether you'd win the stake. It knows no more of the weather t
 the nights beyond the forecast as dry, and tells you if rain on them could change the readers.
 
 ## What's proved
+The rules below share two gaps, which are only tested:
+- **What's printed.** Apart from the pictures of the walls, the proofs are about what the game works
+  out. They don't show that the account, the poll, the forecast or an estimate prints those figures,
+  or that every reply reaches the screen.
+- **What a crowd reads.** A poster is proved to have readers just when the place for its name is all
+  in view. It isn't proved how many it has, or that its name and message are printed in their places.
+
 **The screen**
 - Each wall is drawn under its own name, and each of its spots shows the topmost remaining sheet, or
   brick if there's none. That holds for the opening, each morning, `look` and the reply to a post, a
-  tear or an undo. A morning's walls are the ones that it paid for. What's printed on each poster,
-  the rest of the screen, and that main prints every reply are only tested.
+  tear or an undo. A morning's walls are the ones that it paid for.
 
 **The walls**
 - No paste, tear, rain or whole night moves or reprints a sheet, changes its place in the pile or
@@ -62,14 +68,13 @@ the nights beyond the forecast as dry, and tells you if rain on them could chang
   are only tested.
 - Then the forecast's weather falls once on every wall. For each layer under a sheet, a drizzle takes
   1 from its grip and a downpour 2, and a dry night changes nothing. A forecast never changes once
-  it's made. The words of the forecast and the news are only tested.
+  it's made.
 
 **The money**
 - Each morning, each wall pays each contract once, at the signed rate, for your poster there that
   earns most. It pays only if that poster's whole name shows. Its readers earn you half the rate for
-  the name alone, all of it with the whole message, and otherwise something between. The amount in
-  between, how many people read a name that shows, and that the name and words are printed where the
-  pay rule looks for them are only tested.
+  the name alone, all of it with the whole message, and otherwise something between. The exact amount
+  in between is only tested.
 - Each wall adds to a promise the readers of your most-read poster there for that client. On the
   contract's last morning you win the stake if they reach the promise, and lose it if not.
 - A contract's terms are those of the offer, and never change. You never work for two candidates at
@@ -79,36 +84,40 @@ the nights beyond the forecast as dry, and tells you if rain on them could chang
   and costs is only tested.
 - A refused order changes nothing, and no command but `go` changes the till.
 - A night changes the till by exactly the pay, the stakes and the mayor's thanks, less the cart's
-  price and £3 of wages. A debt is bankruptcy, even on polling day. That the printed account says the
-  same is only tested.
+  price and £3 of wages. A debt is bankruptcy, even on polling day.
 
 **The election**
 - Each morning, after the rivals and the rain, each wall adds to a candidate's count the readers of
   their most-read poster there, whichever crew pasted it.
 - The most-read candidate wins, and a tie goes to Hobb and then Quill. On day 30, and not before, the
-  winner pays you again just what their posters have earned you. The printed poll is only tested.
+  winner pays you again just what their posters have earned you.
 
-**The estimate**
-- Asking changes nothing. The figures of `estimate` depend on neither the rivals' dice nor any weather
-  after tonight's. That `estimate WALL` and the warning give nothing away is only tested.
-- It pays each contract by the morning's own rule, for the walls that your crew and tonight's weather
-  would leave. If you send the cart out as it stands, no wall pays a contract more than that, and one
-  that no other crew pasted on pays just that. Its stakes, thanks and promises, and the printed
-  account, are only tested.
-- `estimate WALL` draws the wall as your crew will leave it. The sheets that it follows lose the same
-  grip, and fall on the same night, whatever the rivals paste over them or you post on later days
-  without tearing there. That's proved a night at a time. The whole three nights, and posts that you
-  add to the cart after asking, are only tested.
+**`estimate`**
+- Asking for any kind of estimate changes nothing.
+- It pays each contract as a real morning would, on the walls that your crew and tonight's weather
+  would leave. Its stakes, mayor's thanks and promises are only tested.
+- If you send the cart out as it stands, no wall pays a contract more than was estimated, and one that
+  no other crew pasted on pays just that.
+- Its figures give away neither the rivals' plans nor any weather after tonight's.
+
+**`estimate WALL`**
+- It draws the wall as your crew will leave it.
 - A sheet `shows` just when it's up with its whole name in view. On the night that it falls, it `peels`
-  if the rain took all its grip, and is otherwise `dragged`, having lost its hold. The printed list,
-  that the command hands it and the morning's picture the right forecast, and the warning on a post
-  are only tested.
-- `estimate CLIENT` counts the readers of each morning to the contract's last by the morning's own
-  rule, with that day's crowds. Its walls are those that your crew will leave, after the forecast's
-  weather and then dry nights. Tomorrow's readers, and your total with them, are those of `estimate`.
-  Its figures, and whether it says that rain could change them, depend on neither the till, the rivals'
-  dice nor any weather beyond the forecast. That it says so when it should, that it picks the right
-  contract, and the printed lines, with their running totals and the stake, are only tested.
+  if the rain took all its grip, and is otherwise `dragged`, having lost its hold.
+- A night's rain does the same to a sheet whatever is pasted over it, by the rivals or by you on a
+  later day, so long as you don't tear at that wall.
+- It's only tested that this estimate uses the right forecast, comes true over all three nights and
+  after more posts tonight, and gives nothing away. So is the warning that a post won't last the night.
+
+**`estimate CLIENT`**
+- It counts each morning's readers, to the contract's last, as a real morning would with that day's
+  crowds. Tomorrow's readers are those of plain `estimate`.
+- It counts them on the walls that your crew will leave, after the forecast's weather and then dry
+  nights. So later rain, or a rival, can still lose you a stake that it says you'd win.
+- It takes no account of the till, and gives away neither the rivals' plans nor any weather beyond the
+  forecast.
+- It's only tested that it picks the right contract, adds up the totals (even tomorrow's), says rightly
+  whether they win the stake, and warns you whenever later rain could change them.
 
 ## What's only tested
 Besides what's named above: the crowds' sizes, the mix of weather, the offers, the foreman, the news,
