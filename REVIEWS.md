@@ -30,3 +30,40 @@
 - Words that could begin a wall or a client, old campaigns' names, capitals, tabs, CR, accents, huge
   numbers, a line of 10 MB, the extreme seeds, unreadable input, and the game piped into itself.
 - The given cases, which all match, one of them as turns.jsonl changes it.
+
+## 2027-01-07, at 73847e4: no bug found
+
+This one looked where the review above didn't. Its two questions are still open.
+
+### For the owner to decide
+Both are deliberate, and NOTES.md or README.md says so.
+
+1. **The foreman picks spots that won't last the night, when another would.** With `--seed 20`, type
+   `accept zamboni`, `post zamboni park` and `go`. He picks D1, the reply says "That won't last the
+   night.", and the poster falls in the downpour, having cost 55p and earned nothing. At `a1` it covers
+   no more of my posters, stays up and earns 70p.
+   - In the games below, about one in nine of his 141,103 posters was bound to fall that night. For
+     6,047 of those 15,898, there was a spot that would have lasted and done no more harm.
+   - Is the warning enough, or should he put lasting the night before low rows?
+2. **A game that's interrupted is lost.** Ctrl-D or Ctrl-C ends it at once and without a word, and
+   nothing is saved. A replay needs every command again, and the game's number, which is only in the
+   first line of the opening. Should the game print its number when it ends, or keep the commands?
+
+### What I tried
+- 2,000 games, of which 1,707 reached the election, against a new model. A scratch copy of the program
+  gave it the rivals' sheets, even those that fell at once. The players played fairly, signed
+  everything, went for the Snipes' names, or piled one wall ten layers deep.
+- Over 54,373 nights it checked the news, 31,991 sheets of the Snipes' revenge, the foreman's and Miss
+  Pym's spots, Grubb's rows, the offers, the weather's mix, `look WALL`, plain `estimate`,
+  `estimate WALL`, the pictures, each cell of the account, and the ending.
+- At first 17 games differed, on whom the news blames when two crews cover one big name. The program
+  goes by the first hidden spot, even a gap between letters, and my model went by the first letter. The
+  crew that it names always did paste over a letter, so that's no bug. With that changed, all agreed.
+- The last night's `estimate`. In 31 games the rivals then swung the election, and the mayor's thanks
+  differed by up to £45. It does say "if no other crew comes out". No "That would bankrupt you."
+  proved false.
+- `estimate CLIENT` for the longest contract, on the thickest walls. No reply took over 10 ms.
+- 200 games replayed from their commands, with and without their `look`s and estimates, and the
+  opening's suggested moves in 1,499 games.
+- A real terminal, a pipe that sends half a line, a last line with no newline, a byte order mark,
+  misspelt spots and options, and output that's full or closed, which ends it with a message and 101.
