@@ -198,6 +198,14 @@ test "the foreman doesn't leave eye level to spare the message of a name that he
   expect row[0] is 'D'..='I'
 }
 
+test "the foreman leaves eye level for a spot that lasts the night" {
+  var game = Game(20)
+  posted = reply_to(edit game, ["accept zamboni", "post zamboni park"])
+  expect posted.contains("\nA ╔══ ZAMBONI ══╗") and posted.ends_with("Spending £0.55 of £30.00.")
+  expect reply_to(edit game, ["go"])
+    .contains("\n  ZAMBONI            -        -        -        -    £0.70        -     £0.70\n")
+}
+
 test "a promise counts the most-read poster on a wall, which may not be the one that pays" {
   (orders, pay, progress) = each(
     // The small poster hides the big one's message, and earns more from fewer readers.
