@@ -1,6 +1,6 @@
 import ./poster { Format, Spot }
 import ./reading { read_sheet }
-import ./samples { AnyPlacement, crowded_wall, small, wall_of }
+import ./samples { AnyPlacement, crowded_wall, harm_done, small, wall_of }
 
 const hobb_poster = Poster { client: :hobb, format: :small, crew: :player }
 
@@ -27,20 +27,9 @@ fn with_owners(choices: [AnyPlacement], is_ours: [Bool]) -> List<AnyPlacement> {
   })
 }
 
-// Pastes the poster, and asks the crowd what it can no longer read: the paying names that went,
-// and the words that went from under the names that are left. Then come height and thickness.
+// The harm comes first, and then height and thickness.
 fn drawbacks(wall: Wall, choice: Placement) -> (Int, Int, Bool, Int) {
-  var pasted = copy wall, names_lost = 0, words_lost = 0
-  pasted.paste(choice, 6)
-  for id in wall.ids_of(:player, :hobb) + wall.ids_of(:player, :molar) {
-    (before, after) = (read_sheet(wall, id, :park, 1), read_sheet(pasted, id, :park, 1))
-    if after.readers > 0 {
-      words_lost += before.words_read - after.words_read
-    } else if before.readers > 0 {
-      names_lost += 1
-    }
-  }
-
+  (names_lost, words_lost) = harm_done(wall, choice, [:hobb, :molar])
   thickness = choice.spots().map(spot => Int(wall.layers_at(spot))).max() else 0
   (names_lost, words_lost, choice.name_strip().row <= 2, thickness)
 }

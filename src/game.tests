@@ -1,11 +1,11 @@
 import ./cart
 import ./picture { wall_row }
-import ./poster { Crew }
+import ./poster { Crew, Format }
 import ./prospect { prospect_for }
 import ./reading { is_name_legible, read_sheet }
 import ./reports
-import ./samples { AnyPlacement, big, pasted_by, reply_to, small }
-import ./wall { Wall }
+import ./samples { AnyPlacement, big, harm_done, pasted_by, reply_to, small }
+import ./wall { Wall, placements_of }
 
 fn game_with_a_client(seed: Int) -> (Game, Contract) {
   var game = Game(seed)
@@ -374,5 +374,37 @@ test "unless it says otherwise, a client's estimate is true of the weather that 
     }
 
     _ = game.pass_night()
+  }
+}
+
+test "the foreman's poster only falls if it would have at every spot that does no more harm" (
+  seed: Int,
+  site: Site,
+  nights: [([Order; 2], Format, Paste); 8],
+) {
+  set_time_limit(120s)
+  var game = Game(seed)
+  game.till = 100_000
+  for (orders, format, paste) in nights {
+    for order in orders { game.try_order(Order { ..order, site }) }
+    (wall, clients) = (game.planned_town().wall(site), game.clients())
+    reply = reply_to(edit game, ["post {clients[0].name} {site.name} {format.name} {paste.name}"])
+    weather = game.pass_night().news.weather
+    if reply.starts_with("There isn't enough") { continue }
+
+    id = wall.sheets.size
+    his = game.town.wall(site).sheets[id]
+    expect reply.ends_with("That won't last the night.") == not his.is_up()
+    if his.is_up() { continue }
+
+    harm = harm_done(wall, his.placement, clients)
+    for other in placements_of(his.placement.poster) {
+      if harm_done(wall, other, clients) > harm { continue }
+
+      var tried = copy wall
+      tried.paste(other, paste.grip)
+      rain_on(edit tried, weather)
+      expect not tried.sheets[id].is_up()
+    }
   }
 }

@@ -2,6 +2,7 @@
 import ./clients { Client }
 import ./game { Game }
 import ./poster { Crew, Format, Poster, Spot, Strip }
+import ./reading { read_sheet }
 import ./session { answer }
 import ./town { Site, Town }
 import ./wall { Placement, Wall, wall_height, wall_width }
@@ -25,6 +26,23 @@ pub fn spoiled_by(placement: Placement, strips: [Strip]) -> Int {
   strips.count(strip => any column in strip.left..strip.left + strip.width {
     placement.covers(Spot { column, row: strip.row })
   })
+}
+
+// Pastes the poster, and asks the crowd what it can no longer read: the paying names that went,
+// and the words that went from under the names that are left.
+pub fn harm_done(wall: Wall, choice: Placement, clients: [Client]) -> (Int, Int) {
+  var pasted = copy wall, names_lost = 0, words_lost = 0
+  pasted.paste(choice, 6)
+  for id in clients.flat_map(client => wall.ids_of(:player, client)) {
+    (before, after) = (read_sheet(wall, id, :park, 1), read_sheet(pasted, id, :park, 1))
+    if after.readers > 0 {
+      words_lost += before.words_read - after.words_read
+    } else if before.readers > 0 {
+      names_lost += 1
+    }
+  }
+
+  (names_lost, words_lost)
 }
 
 // Lays small posters two to a row, so that after six a new sheet has no room of its own.
