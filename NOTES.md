@@ -37,6 +37,8 @@
     beyond the forecast.
 16. `estimate CLIENT` counts readers just as a real morning would count them on those walls.
 17. Its readers and total for tomorrow are those of plain `estimate`.
+18. The foreman's poster lasts the night whenever it could at a spot that does no more harm to my
+    paying names and their words.
 
 ## Other rules
 The numbers, and most rules of play, are in src/rules.txt, which the game prints.
@@ -59,7 +61,10 @@ The numbers, and most rules of play, are in src/rules.txt, which the game prints
 - Miss Pym picks her wall by chance, and spares only this year's names there. The owner has settled
   that she stays as she is.
 - The foreman covers as few of my paying names as he can, and then as few of the words that can be
-  read under the names that he leaves. After that he prefers low rows, and then thin piles.
+  read under the names that he leaves. After that he prefers a spot where the poster lasts tonight's
+  weather, then low rows, then thin piles, and then the first spot in reading order.
+- He judges that with the paste that I ordered, on the wall as the cart's earlier jobs leave it. He
+  never changes the paste or the size, and gives no thought to later nights or other crews.
 - He spares all my paying names alike, spare copies too, so he may cover a client's only name on a
   wall where covering a spare would have cost nothing. The owner has settled this.
 - The news tells only of names that I'm paid for, and of old campaigns that come to light.
@@ -94,4 +99,4 @@ The numbers, and most rules of play, are in src/rules.txt, which the game prints
   adds to the promise, those mornings come after the line "The forecast ends there, and rain could
   change the rest. If it stays dry:". Otherwise there's no such line.
 - If tonight's weather would bring down a poster that I've just ordered, either way, the reply ends
-  with "That won't last the night." The order stands, and the foreman pays the weather no heed.
+  with "That won't last the night." The order stands, whether I chose the spot or the foreman did.

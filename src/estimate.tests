@@ -109,10 +109,10 @@ test "an estimate settles a stake that falls due, which one more poster can save
       ASTOR              -    £1.44    £1.68        -        -        -     £3.12
       Stake lost to BARNABY: 1,770 readers of 1,900 promised               -£6.00
       Wages                                                                -£3.00
-      In the till                                                          £27.15
+      In the till                                                          £28.11
 
     PROMISES
-      ASTOR: +780 makes 1,620 of 4,000. Then 794 a morning to day 7.
+      ASTOR: +780 makes 1,860 of 4,000. Then 714 a morning to day 7.
     """
   expect reply_to(edit game, ["post barnaby docks a1", "estimate"]) == """
     Day 4, if no other crew comes out:
@@ -122,10 +122,10 @@ test "an estimate settles a stake that falls due, which one more poster can save
       Stake won from BARNABY: 1,910 readers of 1,900 promised               £6.00
       Paper and paste                                                      -£0.55
       Wages                                                                -£3.00
-      In the till                                                          £39.41
+      In the till                                                          £40.37
 
     PROMISES
-      ASTOR: +780 makes 1,620 of 4,000. Then 794 a morning to day 7.
+      ASTOR: +780 makes 1,860 of 4,000. Then 714 a morning to day 7.
     """
 }
 
@@ -200,10 +200,10 @@ test "the last night's estimate has the mayor's thanks" {
     Day 30, if no other crew comes out:
     ESTIMATE       Station   Market    Docks   Tavern     Park   Chapel
       HOBB           £1.91    £1.91*   £2.98  covered        -        -     £6.80
-      Stake won from HOBB: 3,630 readers of 2,700 promised                 £10.00
-      With the new mayor's thanks                                         £103.98
+      Stake won from HOBB: 3,780 readers of 2,700 promised                 £10.00
+      With the new mayor's thanks                                         £101.47
       Wages                                                                -£3.00
-      In the till                                                         £134.91
+      In the till                                                         £130.95
       * Part of the message was covered.
     """
 }

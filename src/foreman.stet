@@ -1,8 +1,10 @@
 // Where the foreman puts a poster when the player doesn't name a spot.
+import ./cart { Paste }
 import ./clients { Client }
 import ./poster { Poster, Strip }
 import ./reading { high_rows, legible_ids, legible_words }
 import ./wall { Placement, Wall, placements_of }
+import ./weather { Weather, after_rain }
 
 // What the crowd can read of a poster that the player is paid for.
 data Showing { name: Strip, words: List<Strip> }
@@ -12,11 +14,7 @@ fn Showing.words_spoiled_by(self, choice: Placement) -> Size {
   if choice.overlaps(@name) { 0 } else { @words.count(word => choice.overlaps(word)) }
 }
 
-// He spares the names that the player is paid for, then their messages. After that he likes eye
-// level and a thin pile. He gives no thought to the other crews, so a careful player can do better.
-pub fn foremans_choice(wall: Wall, poster: Poster, clients: [Client]) -> Placement {
-  claim result.poster == poster and result.fits()
-
+fn paying_posters(wall: Wall, clients: [Client]) -> List<Showing> {
   var ours = List<Showing>()
   for id in legible_ids(wall) {
     placed = wall.sheets[id].placement
@@ -25,14 +23,43 @@ pub fn foremans_choice(wall: Wall, poster: Poster, clients: [Client]) -> Placeme
     }
   }
 
-  choices = placements_of(poster)
-  best = choices.find_min_by(
-    choice => (
-      ours.count(showing => choice.overlaps(showing.name)),
-      ours.sum(showing => showing.words_spoiled_by(choice)),
-      choice.name_strip().row < high_rows,
-      wall.thickness(choice),
-    )
+  ours
+}
+
+// How many names a new poster would cover, and then how many words.
+fn harm(ours: [Showing], choice: Placement) -> (Int, Int) {
+  (
+    ours.count(showing => choice.overlaps(showing.name)),
+    ours.sum(showing => showing.words_spoiled_by(choice)),
   )
+}
+
+// Whether a new poster would touch brick, or a sheet that's still up at `dawn`.
+fn keeps_a_hold(wall: Wall, dawn: Wall, choice: Placement) -> Bool {
+  choice.spots().any(spot => wall.top_at(spot) is not some(id) or dawn.sheets[id].is_up())
+}
+
+// He spares the names that the player is paid for, then their messages. After that he wants the
+// poster to last tonight's weather, and then likes eye level and a thin pile. He gives no thought
+// to later nights or the other crews, so a careful player can do better.
+pub fn foremans_choice(
+  wall: Wall,
+  poster: Poster,
+  paste: Paste,
+  clients: [Client],
+  weather: Weather,
+) -> Placement {
+  claim result.poster == poster and result.fits()
+
+  // A new sheet changes nothing for those under it, so one wet wall will do for every choice.
+  dawn = after_rain(wall, weather)
+  ours = paying_posters(wall, clients)
+  choices = placements_of(poster)
+  best = choices.find_min_by(choice => {
+    layers = wall.thickness(choice)
+    falls = weather.soak * layers >= paste.grip or not keeps_a_hold(wall, dawn, choice)
+    (harm(ours, choice), falls, choice.name_strip().row < high_rows, layers)
+  })
+
   choices[best else panic("every poster fits somewhere")]
 }

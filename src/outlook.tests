@@ -91,7 +91,7 @@ test "a name comes back into view on the morning after a rival's sheet falls" {
     "go",
     "post barnaby tavern",
     "post barnaby park",
-    "post astor market",
+    "post astor market d1",
   ])
   expect reply_to(edit game, ["estimate market"]) == """
       MARKET: 600 keen on candidates           Morning of day 3

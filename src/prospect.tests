@@ -183,7 +183,7 @@ test "the last night's estimate for a client is polling day's" {
   var game = last_night()
   expect reply_to(edit game, ["estimate hobb"]) == """
     HOBB, if nobody pastes or tears after your crew tonight:
-      Day 30: +1,050 makes 3,630 of 2,700.
+      Day 30: +1,050 makes 3,780 of 2,700.
     That wins the £10.00 stake.
     """
 }

@@ -166,7 +166,8 @@ fn post(edit game: Game, posting: Posting) -> List<Text> {
   placement = if posting.corner is some(corner) {
     Placement { poster, corner }
   } else {
-    foremans_choice(game.planned_town().wall(posting.site), poster, game.clients())
+    wall = game.planned_town().wall(posting.site)
+    foremans_choice(wall, poster, posting.paste, game.clients(), game.forecast()[0])
   }
 
   game.post(posting.site, placement, posting.paste)

@@ -50,22 +50,11 @@ test "a post that would peel or be dragged down tonight is taken, with a warning
   expect reply_to(edit game, ["post quill market a22"]).ends_with("Spending £2.20 of £30.00.")
 }
 
-test "the foreman's choice gets the warning too" {
-  var game = Game(8)
-  _ = reply_to(edit game, [
-    "accept barnaby",
-    "accept astor",
-    "post barnaby tavern d1 big",
-    "post astor market",
-    "post astor docks",
-    "post barnaby station",
-    "go",
-    "post barnaby tavern",
-    "post barnaby park",
-  ])
-  posted = reply_to(edit game, ["post astor market"])
-  expect posted.contains("\nD ╔═══ ASTOR ═══╗")
-  expect posted.ends_with("Spending £1.65 of £27.49.\nThat won't last the night.")
+test "the foreman's choice gets the warning too, if no spot lasts" {
+  var game = Game(4)
+  posted = reply_to(edit game, ["accept barnaby", "post barnaby park big"])
+  expect posted.contains("\nB ╔═════════════════╗")
+  expect posted.ends_with("Spending £1.10 of £30.00.\nThat won't last the night.")
 }
 
 test "a refusal says why, and changes nothing" {
@@ -204,6 +193,42 @@ test "the foreman leaves eye level for a spot that lasts the night" {
   expect posted.contains("\nA ╔══ ZAMBONI ══╗") and posted.ends_with("Spending £0.55 of £30.00.")
   expect reply_to(edit game, ["go"])
     .contains("\n  ZAMBONI            -        -        -        -    £0.70        -     £0.70\n")
+}
+
+test "the foreman goes by tonight's weather on a later day too" {
+  var game = Game(8)
+  _ = reply_to(edit game, [
+    "accept barnaby",
+    "accept astor",
+    "post barnaby tavern d1 big",
+    "post astor market",
+    "post astor docks",
+    "post barnaby station",
+    "go",
+    "post barnaby tavern",
+    "post barnaby park",
+  ])
+  posted = reply_to(edit game, ["post astor market"])
+  expect posted.contains("\nA ░░░░░░░░░░░░░░░╔═══ ASTOR ═══╗")
+  expect posted.ends_with("Spending £1.65 of £27.49.")
+}
+
+test "the foreman stays at eye level if thick paste, or a tear on the cart, lets the poster last" {
+  (orders, cost) =
+    each(("post zamboni park thick", "£0.70"), ("tear park g20; post zamboni park", "£0.55"))
+  var game = Game(20)
+  posted = reply_to(edit game, ["accept zamboni"] + orders.split_text("; ").list())
+  expect posted.contains("\nD ╔══ ZAMBONI ══╗") and posted.ends_with("Spending {cost} of £30.00.")
+}
+
+test "the foreman won't cover a word to make a poster last, but I may" {
+  var game = Game(20)
+  _ = reply_to(edit game, ["accept zamboni", "accept quill", "post quill park a14"])
+  his = reply_to(edit game, ["post zamboni park"])
+  expect his.contains("\nD ╔══ ZAMBONI ══╗") and his.ends_with("\nThat won't last the night.")
+
+  mine = reply_to(edit game, ["undo", "post zamboni park a1"])
+  expect mine.contains("\nB ║See Live Eels║read for All║") and mine.ends_with("£1.10 of £30.00.")
 }
 
 test "a promise counts the most-read poster on a wall, which may not be the one that pays" {
