@@ -57,6 +57,15 @@ test "the foreman's choice gets the warning too, if no spot lasts" {
   expect posted.ends_with("Spending £1.10 of £30.00.\nThat won't last the night.")
 }
 
+test "a tear says that it loses a poster that's stuck to the sheet, and stands all the same" {
+  var game = Game(1)
+  posted = reply_to(edit game, ["accept crowne", "post crowne market d17"])
+  expect reply_to(edit game, ["tear market c15"])
+    .ends_with("Spending £0.55 of £30.00.\nThat loses your CROWNE poster at D17.")
+  expect game.cart.jobs.size == 2
+  expect reply_to(edit game, ["undo"]) == posted
+}
+
 test "a refusal says why, and changes nothing" {
   var game = Game(1)
   client = game.accept(game.book.offers[0].client).client
