@@ -1,5 +1,5 @@
 import ./cart
-import ./picture { wall_row }
+import ./picture { spot_name, wall_row }
 import ./poster { Crew, Format }
 import ./prospect { prospect_for }
 import ./reading { is_name_legible, read_sheet }
@@ -406,5 +406,42 @@ test "the foreman's poster only falls if it would have at every spot that does n
       rain_on(edit tried, weather)
       expect not tried.sheets[id].is_up()
     }
+  }
+}
+
+// What the player should hear, given a wall on the real mornings without a tear and with it.
+fn losses_between(untorn: Wall, torn: Wall, book: Book) -> List<Text> {
+  var lines = List<Text>()
+  for id, sheet in untorn.sheets {
+    (poster, corner) = (sheet.placement.poster, sheet.placement.corner)
+    is_mine = poster.crew is :player and book.contract_for(poster.client) is not none
+    if is_mine and sheet.grip > 0 and torn.sheets[id].grip == 0 {
+      lines.push("That loses your {poster.client.title} poster at {spot_name(corner)}.")
+    }
+  }
+
+  lines
+}
+
+test "whichever sheet is torn, the reply names just the posters that the real morning then lacks" (
+  seed: Int,
+  site: Site,
+  nights: [[Order; 3]; 8],
+) {
+  set_time_limit(120s)
+  var game = Game(seed)
+  game.till = 100_000
+  for orders in nights {
+    for order in orders { game.try_order(Order { ..order, site, is_tear: false }) }
+    (wall, untorn) = (game.planned_town().wall(site), game.tonight().dawn.wall(site))
+    for id, sheet in wall.sheets {
+      spot = sheet.placement.spots().first_where(spot => wall.top_at(spot) == id) else continue
+      var torn = copy game
+      reply = reply_to(edit torn, ["tear {site.name} {spot_name(spot)}"])
+      losses = losses_between(untorn, torn.tonight().dawn.wall(site), game.book)
+      expect reply.ends_with(([reports.cart_line(game)] + losses).join("\n"))
+    }
+
+    _ = game.pass_night()
   }
 }
