@@ -39,6 +39,10 @@
 17. Its readers and total for tomorrow are those of plain `estimate`.
 18. The foreman's poster lasts the night whenever it could at a spot that does no more harm to my
     paying names and their words.
+19. The reply to a tear names exactly those of my posters, for running contracts, that the tear loses
+    me by tomorrow morning.
+20. Neither the foreman nor the reply to a tear gives away the rivals' plans, or any weather beyond the
+    forecast.
 
 ## Other rules
 The numbers, and most rules of play, are in src/rules.txt, which the game prints.
@@ -55,6 +59,10 @@ The numbers, and most rules of play, are in src/rules.txt, which the game prints
 - `look` and the reply to an order show the walls as my crew will leave them, before the rivals.
 - Paper and paste are paid for as they're used, must be covered by the till, and don't carry over.
 - Tearing is free, and takes down whatever was stuck only to that sheet.
+- After its `Left:` line, a tear's reply has a line such as "That loses your CROWNE poster at D17." for
+  each of my crew's posters, for a running contract, that would have been up tomorrow morning without
+  the tear and won't be with it. It may be on the cart or up already, showing or covered. The spot is
+  its top left corner, and the first pasted comes first. The tear stands, and the cart costs the same.
 - Each week has four dry nights, two drizzles and a downpour.
 - Each night Miss Pym pastes two sheets and the Snipes one. Grubb pastes two before each of the
   mornings of days 2 to 14, and three before each of days 15 to 30.

@@ -18,7 +18,7 @@ fn paying_posters(wall: Wall, clients: [Client]) -> List<Showing> {
   var ours = List<Showing>()
   for id in legible_ids(wall) {
     placed = wall.sheets[id].placement
-    if placed.poster.crew is :player and clients.has(placed.poster.client) {
+    if placed.poster.is_ours(clients) {
       ours.push(Showing { name: placed.name_strip(), words: legible_words(wall, id) })
     }
   }

@@ -346,6 +346,11 @@ test "an estimate or a warning gives away neither the rivals' dice nor the later
       expect reply_to(edit game, [line]) == reply_to(edit twin, [line])
     }
 
+    // The tear is tried on a copy, so that the paper goes on piling up.
+    var torn = copy game
+    tear = "tear {site.name} {spot_name(orders[0].place.placement().corner)}"
+    expect reply_to(edit torn, [tear]) == reply_to(edit twin, [tear])
+
     _ = game.pass_night()
   }
 }

@@ -36,7 +36,7 @@ fn change_to(dusk: Wall, dawn: Wall, id: Int, clients: [Client]) -> Change? {
   was_legible = is_name_legible(dusk, id)
   is_legible = is_name_legible(dawn, id)
   if poster.crew is :bygone and is_legible and not was_legible { return :resurfaced(poster.client) }
-  if poster.crew is not :player or not clients.has(poster.client) { return none }
+  if not poster.is_ours(clients) { return none }
 
   if was_legible == is_legible { return none }
   if not dawn.sheets[id].is_up() { return :fell(poster.client) }

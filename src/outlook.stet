@@ -1,4 +1,5 @@
 // What the forecast's rain will do to each sheet on a wall, if nobody pastes or tears there.
+import ./clients { Client }
 import ./game { Game, Night }
 import ./picture {
   char_at, right_column, shows_site, shows_wall, site_stays_shown, side_by_side, site_picture,
@@ -120,6 +121,21 @@ pub fn newest_survives(wall: Wall, weather: Weather) -> Bool {
   require not wall.sheets.is_empty()
 
   after_rain(wall, weather).sheets[wall.sheets.size - 1].is_up()
+}
+
+// The ids of the player's posters for these clients that would last a night of this weather on the
+// `untorn` wall, but not on the `torn` one.
+pub fn lost_by_tear(untorn: Wall, torn: Wall, clients: [Client], weather: Weather) -> List<Int> {
+  require torn.sheets.size == untorn.sheets.size
+
+  (untorn_dawn, torn_dawn) = (after_rain(untorn, weather), after_rain(torn, weather))
+  var ids = List<Int>()
+  for id, sheet in untorn_dawn.sheets {
+    is_lost = sheet.is_up() and not torn_dawn.sheets[id].is_up()
+    if is_lost and sheet.placement.poster.is_ours(clients) { ids.push(id) }
+  }
+
+  ids
 }
 
 // Say that a foreseen wall is the bottom of the one that the crew leaves, down to each sheet's

@@ -18,6 +18,9 @@ pub table Format | width: Int | height: Int | name_row: Int | message_row: Int {
 
 pub data Poster { client: Client, format: Format, crew: Crew }
 
+// Whether the player's crew pasted it for one of these clients.
+pub fn Poster.is_ours(self, clients: [Client]) -> Bool { @crew is :player and clients.has(@client) }
+
 // A place on a wall or on a poster, counted from 0 at its top left.
 pub data Spot { column: Int, row: Int }
 

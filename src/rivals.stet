@@ -151,9 +151,7 @@ pub fn take_revenge(edit rng: random.Rng, edit town: Town, clients: [Client]) ->
   for site in Site.all {
     for id in legible_ids(town.wall(site)) {
       placement = town.wall(site).sheets[id].placement
-      if placement.poster.crew is :player and clients.has(placement.poster.client) {
-        targets.push((site, placement))
-      }
+      if placement.poster.is_ours(clients) { targets.push((site, placement)) }
     }
   }
 

@@ -7,7 +7,7 @@ import ./estimate { estimate_for, estimate_lines }
 import ./foreman { foremans_choice }
 import ./game { Ending, Game, Refusal, opening_till }
 import ./news { news_lines }
-import ./outlook { newest_survives, outlook_lines }
+import ./outlook { lost_by_tear, newest_survives, outlook_lines }
 import ./picture {
   shows_site, shows_town, site_picture, site_stays_shown, spot_name, town_picture, town_stays_shown,
 }
@@ -179,6 +179,17 @@ fn post(edit game: Game, posting: Posting) -> List<Text> {
   lines
 }
 
+fn loss_line(placement: Placement) -> Text {
+  "That loses your {placement.poster.client.title} poster at {spot_name(placement.corner)}."
+}
+
+fn tear(edit game: Game, site: Site, spot: Spot) -> List<Text> {
+  untorn = game.planned_town().wall(site)
+  game.tear(site, spot)
+  lost = lost_by_tear(untorn, game.planned_town().wall(site), game.clients(), game.forecast()[0])
+  preview(game, site) + lost.map(id => loss_line(untorn.sheets[id].placement))
+}
+
 // Whether a reply has the walls that a command should show, given the game before and after it.
 spec fn shows_its_walls(lines: [Text], command: Command, before: Game, after: Game) -> Bool {
   match command {
@@ -236,10 +247,7 @@ fn obey(edit game: Game, command: Command) -> Reply {
   lines: List<Text> = match command {
     :accept(client) => accept(edit game, client)
     :post(posting) => post(edit game, posting)
-    :tear(site, spot) => {
-      game.tear(site, spot)
-      preview(game, site)
-    }
+    :tear(site, spot) => tear(edit game, site, spot)
     :undo => if game.undo() is some(job) {
       preview(game, job.site())
     } else {

@@ -66,6 +66,51 @@ test "a tear says that it loses a poster that's stuck to the sheet, and stands a
   expect reply_to(edit game, ["undo"]) == posted
 }
 
+// The lines after "Left:" in the reply to the last of some orders.
+fn warnings_after(seed: Int, orders: Str) -> List<Text> {
+  var game = Game(seed)
+  reply = reply_to(edit game, orders.split_text("; ").list())
+  rest = reply.cut_text("\nLeft: ").1 else panic("the order was refused")
+  rest.lines()[1..].map(line => "{line}")
+}
+
+test "a tear names the very poster that's torn, but not one that it uncovers" {
+  expect warnings_after(1, "accept crowne; post crowne market d17; tear market d17")
+    == ["That loses your CROWNE poster at D17."]
+
+  station = "accept quill; accept barnaby; post quill station d1 big; post barnaby station g3"
+  expect warnings_after(4, "{station}; tear station g3")
+    == ["That loses your BARNABY poster at G3."]
+
+  tavern = "accept zamboni; accept barnaby; post zamboni tavern d1 big"
+  expect warnings_after(4, "{tavern}; post barnaby tavern e2 thick; tear tavern e2")
+    == ["That loses your BARNABY poster at E2."]
+}
+
+test "a tear doesn't name a poster that keeps another hold" {
+  expect warnings_after(1, "accept crowne; post crowne market d10; tear market c15").is_empty()
+}
+
+test "a tear names a poster whose last hold peels tonight, but not one that would fall anyway" {
+  quills = "post quill tavern f4; ".repeat(3)
+  pile = "accept zamboni; accept quill; {quills}post zamboni tavern d4 thick"
+  expect warnings_after(20, "{pile}; tear tavern a4") == ["That loses your ZAMBONI poster at D4."]
+  expect warnings_after(20, "{pile}; tear tavern h4").is_empty()
+}
+
+test "a tear names the first pasted first, and no poster whose contract has ended" {
+  first_night = "accept zamboni; accept quill; post zamboni tavern a5 thick; go"
+  expect warnings_after(20, "{first_night}; post quill tavern b6; tear tavern a4")
+    == ["That loses your ZAMBONI poster at A5.", "That loses your QUILL poster at B6."]
+  expect warnings_after(20, "{first_night}; go; go; tear tavern a4").is_empty()
+}
+
+test "a tear has a line for each copy at one spot, even the one that's wholly covered" {
+  twins = "accept crowne; post crowne market d17; post crowne market d17"
+  expect warnings_after(1, "{twins}; tear market c15")
+    == ["That loses your CROWNE poster at D17.", "That loses your CROWNE poster at D17."]
+}
+
 test "a refusal says why, and changes nothing" {
   var game = Game(1)
   client = game.accept(game.book.offers[0].client).client
