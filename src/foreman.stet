@@ -3,8 +3,8 @@ import ./cart { Paste }
 import ./clients { Client }
 import ./poster { Poster, Strip }
 import ./reading { high_rows, legible_ids, legible_words }
-import ./wall { Placement, Wall, placements_of }
-import ./weather { Weather, after_rain }
+import ./wall { Placement, Wall, has_a_hold, is_pasted, placements_of }
+import ./weather { Weather, after_rain, is_rained_on, rain_ignores_later_sheets }
 
 // What the crowd can read of a poster that the player is paid for.
 data Showing { name: Strip, words: List<Strip> }
@@ -39,6 +39,14 @@ fn keeps_a_hold(wall: Wall, dawn: Wall, choice: Placement) -> Bool {
   choice.spots().any(spot => wall.top_at(spot) is not some(id) or dawn.sheets[id].is_up())
 }
 
+// Whether a new poster would keep both some grip and a hold. `dawn` is the wall after this weather,
+// without the poster, so that the rain is worked out once and not for every choice.
+fn would_last(wall: Wall, dawn: Wall, choice: Placement, paste: Paste, weather: Weather) -> Bool {
+  if weather is :dry { return true }
+
+  weather.soak * wall.thickness(choice) < paste.grip and keeps_a_hold(wall, dawn, choice)
+}
+
 // He spares the names that the player is paid for, then their messages. After that he wants the
 // poster to last tonight's weather, and then likes eye level and a thin pile. He gives no thought
 // to later nights or the other crews, so a careful player can do better.
@@ -51,15 +59,83 @@ pub fn foremans_choice(
 ) -> Placement {
   claim result.poster == poster and result.fits()
 
-  // A new sheet changes nothing for those under it, so one wet wall will do for every choice.
-  dawn = after_rain(wall, weather)
-  ours = paying_posters(wall, clients)
-  choices = placements_of(poster)
-  best = choices.find_min_by(choice => {
-    layers = wall.thickness(choice)
-    falls = weather.soak * layers >= paste.grip or not keeps_a_hold(wall, dawn, choice)
-    (harm(ours, choice), falls, choice.name_strip().row < high_rows, layers)
-  })
+  // No spot does less harm, and his poster lasts if it could at any spot that does no more.
+  claim every other: Placement {
+    if other.poster == poster and other.fits() {
+      (paying, wet) = (paying_posters(wall, clients), after_rain(wall, weather))
+      harm(paying, result) <= harm(paying, other)
+        and if harm(paying, result) == harm(paying, other)
+            and would_last(wall, wet, other, paste, weather) {
+              would_last(wall, wet, result, paste, weather)
+            }
+    }
+  }
 
+  (ours, dawn) = (paying_posters(wall, clients), after_rain(wall, weather))
+  choices = placements_of(poster)
+  best = choices.find_min_by(
+    choice => (
+      harm(ours, choice),
+      not would_last(wall, dawn, choice, paste, weather),
+      choice.name_strip().row < high_rows,
+      wall.thickness(choice),
+    )
+  )
   choices[best else panic("every poster fits somewhere")]
+}
+
+// He's never wrong about a spot: a poster that's really pasted and rained on lasts just when he
+// expects it to.
+pub proof fn judges_the_rain_rightly(
+  wall: Wall,
+  dawn: Wall,
+  pasted: Wall,
+  pasted_dawn: Wall,
+  choice: Placement,
+  paste: Paste,
+  weather: Weather,
+) {
+  require is_pasted(wall, pasted, choice, paste.grip)
+  require is_rained_on(wall, dawn, weather), is_rained_on(pasted, pasted_dawn, weather)
+  claim if would_last(wall, dawn, choice, paste, weather) returns lasts {
+    lasts == pasted_dawn.sheets[wall.sheets.size].is_up()
+  }
+
+  new = wall.sheets.size
+  rain_ignores_later_sheets(wall, dawn, pasted, pasted_dawn, weather, new)
+  prove pasted.layers_under(new) == wall.thickness(choice)
+  prove if weather is not :dry and pasted_dawn.sheets[new].is_up() {
+    weather.soak * pasted.layers_under(new) < paste.grip
+  }
+
+  prove if weather is not :dry and pasted_dawn.sheets[new].is_up() {
+    weather.soak * wall.thickness(choice) < paste.grip
+  }
+
+  prove if pasted_dawn.sheets[new].is_up() { has_a_hold(pasted_dawn.sheets, new) }
+  prove every spot in choice.spots() {
+    if wall.top_at(spot) is some(id) { pasted.sheets[new].stuck_to.has(id) }
+  }
+
+  prove every spot in choice.spots() {
+    if wall.top_at(spot) is not some(id) or dawn.sheets[id].is_up() {
+      has_a_hold(pasted_dawn.sheets, new)
+    }
+  }
+
+  prove every id in pasted.sheets[new].stuck_to {
+    any spot in choice.spots() { wall.top_at(spot) == id }
+  }
+
+  prove if keeps_a_hold(wall, dawn, choice) returns is_held {
+    is_held or not pasted.sheets[new].is_on_brick
+  }
+
+  prove if keeps_a_hold(wall, dawn, choice) returns is_held {
+    is_held or every id in pasted.sheets[new].stuck_to { not dawn.sheets[id].is_up() }
+  }
+
+  prove if keeps_a_hold(wall, dawn, choice) returns is_held {
+    is_held == has_a_hold(pasted_dawn.sheets, new)
+  }
 }

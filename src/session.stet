@@ -162,6 +162,14 @@ fn accept(edit game: Game, client: Client) -> List<Text> {
 }
 
 fn post(edit game: Game, posting: Posting) -> List<Text> {
+  // The foreman knows the cart's earlier jobs and tonight's weather, and nothing that's secret.
+  claim if succeeds and posting.corner is none {
+    planned = (old game).planned_town().wall(posting.site)
+    game.cart.jobs.last() is some(:post(_, chosen, paste))
+      and chosen
+        == foremans_choice(planned, chosen.poster, paste, game.clients(), game.forecast()[0])
+  }
+
   poster = Poster { client: posting.client, format: posting.format, crew: :player }
   placement = if posting.corner is some(corner) {
     Placement { poster, corner }
@@ -184,10 +192,16 @@ fn loss_line(placement: Placement) -> Text {
 }
 
 fn tear(edit game: Game, site: Site, spot: Spot) -> List<Text> {
+  claim if succeeds { previews(result, game, site) }
+
   untorn = game.planned_town().wall(site)
   game.tear(site, spot)
   lost = lost_by_tear(untorn, game.planned_town().wall(site), game.clients(), game.forecast()[0])
-  preview(game, site) + lost.map(id => loss_line(untorn.sheets[id].placement))
+  var lines = preview(game, site)
+  spec shown = lines
+  lines += lost.map(id => loss_line(untorn.sheets[id].placement))
+  proof site_stays_shown(shown, lines, 0, 0, 0, game.planned_town(), site, crowd_day(game))
+  lines
 }
 
 // Whether a reply has the walls that a command should show, given the game before and after it.

@@ -58,6 +58,9 @@ pub fn Placement.overlaps(self, strip: Strip) -> Bool {
 // Everywhere that a poster fits on a wall, in reading order.
 pub fn placements_of(poster: Poster) -> List<Placement> {
   claim every placement in result { placement.poster == poster and placement.fits() }
+  claim every placement: Placement {
+    if placement.poster == poster and placement.fits() { result.has(placement) }
+  }
 
   var placements = List<Placement>()
   for row in 0..=wall_height - poster.format.height {
@@ -160,24 +163,27 @@ pub spec fn Wall.sheets_by(self, crew: Crew) -> Int {
   @sheets.count(sheet => sheet.placement.poster.crew == crew)
 }
 
+// A new sheet has gone on top, and nothing has happened to those that it hides. It's stuck to just
+// what was showing where it went.
+pub spec fn is_pasted(before: Wall, after: Wall, placement: Placement, grip: Size) -> Bool {
+  after.sheets.size == before.sheets.size + 1
+    and after.sheets[..before.sheets.size] == before.sheets
+    and after.sheets.last() is some(new)
+    and new.placement == placement
+    and new.grip == grip
+    and new.is_on_brick == placement.spots().any(spot => before.top_at(spot) is none)
+    and every id: Int {
+      new.stuck_to.has(id) == placement.spots().any(spot => before.top_at(spot) == id)
+    }
+}
+
 pub fn Wall.paste(edit self, placement: Placement, grip: Size) {
   require placement.fits(), grip > 0
-
-  // The new sheet goes on top, and nothing happens to those that it hides.
-  claim @sheets.size == (old @sheets).size + 1 and @sheets[..@sheets.size - 1] == old @sheets
-  claim @sheets.last() is some(new) and new.placement == placement and new.grip == grip
-
+  claim is_pasted(old self, self, placement, grip)
   claim every crew: Crew {
     @sheets_by(crew)
       == (old self).sheets_by(crew) + if crew == placement.poster.crew { 1 } else { 0 }
   }
-
-  // It's stuck to just what was showing where it went.
-  claim @sheets.last() is some(new)
-    and new.is_on_brick == placement.spots().any(spot => (old self).top_at(spot) is none)
-    and every id: Int {
-      new.stuck_to.has(id) == placement.spots().any(spot => (old self).top_at(spot) == id)
-    }
 
   var is_on_brick = false, stuck_to = List<Int>()
   spots = placement.spots()
