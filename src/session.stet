@@ -194,6 +194,13 @@ fn loss_line(placement: Placement) -> Text {
 fn tear(edit game: Game, site: Site, spot: Spot) -> List<Text> {
   claim if succeeds { previews(result, game, site) }
 
+  // The rest is a line for each loss, which is worked out from nothing that's secret.
+  claim if succeeds {
+    (before, after) = ((old game).planned_town().wall(site), game.planned_town().wall(site))
+    ids = lost_by_tear(before, after, game.clients(), game.forecast()[0])
+    result == preview(game, site) + ids.map(id => loss_line(before.sheets[id].placement))
+  }
+
   untorn = game.planned_town().wall(site)
   game.tear(site, spot)
   lost = lost_by_tear(untorn, game.planned_town().wall(site), game.clients(), game.forecast()[0])
