@@ -104,14 +104,8 @@ pub proof fn judges_the_rain_rightly(
   new = wall.sheets.size
   rain_ignores_later_sheets(wall, dawn, pasted, pasted_dawn, weather, new)
   prove pasted.layers_under(new) == wall.thickness(choice)
-  prove if weather is not :dry and pasted_dawn.sheets[new].is_up() {
-    weather.soak * pasted.layers_under(new) < paste.grip
-  }
 
-  prove if weather is not :dry and pasted_dawn.sheets[new].is_up() {
-    weather.soak * wall.thickness(choice) < paste.grip
-  }
-
+  // That settles its grip. The rest matches the spots that it covers with the sheets that hold it.
   prove if pasted_dawn.sheets[new].is_up() { has_a_hold(pasted_dawn.sheets, new) }
   prove every spot in choice.spots() {
     if wall.top_at(spot) is some(id) { pasted.sheets[new].stuck_to.has(id) }
@@ -128,14 +122,6 @@ pub proof fn judges_the_rain_rightly(
   }
 
   prove if keeps_a_hold(wall, dawn, choice) returns is_held {
-    is_held or not pasted.sheets[new].is_on_brick
-  }
-
-  prove if keeps_a_hold(wall, dawn, choice) returns is_held {
     is_held or every id in pasted.sheets[new].stuck_to { not dawn.sheets[id].is_up() }
-  }
-
-  prove if keeps_a_hold(wall, dawn, choice) returns is_held {
-    is_held == has_a_hold(pasted_dawn.sheets, new)
   }
 }

@@ -162,6 +162,8 @@ fn accept(edit game: Game, client: Client) -> List<Text> {
 }
 
 fn post(edit game: Game, posting: Posting) -> List<Text> {
+  claim if succeeds { previews(result, game, posting.site) }
+
   // The foreman knows the cart's earlier jobs and tonight's weather, and nothing that's secret.
   claim if succeeds and posting.corner is none {
     planned = (old game).planned_town().wall(posting.site)
