@@ -1,10 +1,6 @@
 # Notes
 
 ## Open questions about the spec
-- May `estimate CLIENT` use weather that isn't forecast yet? No. Its ticket asks for every night's rain
-  to the contract's end, up to ten nights off, but rule 15 keeps all but three secret. So it takes the
-  later nights as dry, and says so wherever rain on them could change the readers. Would the owner
-  rather have a worst case there, or give up rule 15?
 - When is a name "covered"? As soon as one of its letters is, even by a copy of the same poster.
 - What is a sheet "stuck to"? Whatever it touched when it was pasted: brick, other sheets or both. It
   never takes hold of what a later fall uncovers, so it falls with the last thing that it touched.
@@ -79,6 +75,8 @@ The numbers, and most rules of play, are in src/rules.txt, which the game prints
 - Hobb's old campaign doesn't count in the election. A tie goes to Hobb, and then to Quill.
 - A debt on polling day is still bankruptcy.
 - The game exits with 0 however it ends, including at the end of the input.
+- The end of the input prints nothing, and the game's number is only in the opening's first line. The
+  owner has settled this, and that games aren't saved.
 
 ### The estimate
 - It supposes that my crew does what's on the cart, that no other crew comes out, and that the
@@ -105,6 +103,7 @@ The numbers, and most rules of play, are in src/rules.txt, which the game prints
   short I fall and that it's lost. The till plays no part.
 - The nights beyond the forecast are taken as dry. If any weather on them could change what some wall
   adds to the promise, those mornings come after the line "The forecast ends there, and rain could
-  change the rest. If it stays dry:". Otherwise there's no such line.
+  change the rest. If it stays dry:". Otherwise there's no such line. The owner has settled this, and
+  wants no worst case.
 - If tonight's weather would bring down a poster that I've just ordered, either way, the reply ends
   with "That won't last the night." The order stands, whether I chose the spot or the foreman did.

@@ -29,9 +29,12 @@ Each day you sign contracts, load the cart with jobs and send the crew out. In g
     estimate crowne
     go
 
-A post's spot is its top left corner, and the foreman picks one if you don't. `help` lists the
-commands, and `rules` prints [the rules](src/rules.txt). You have 29 nights to grow £30, and £250 is
-a good month. Games aren't saved, but the same number and the same commands replay one.
+`help` lists the commands, and `rules` prints [the rules](src/rules.txt). You have 29 nights to grow
+£30, and £250 is a good month. Games aren't saved, but the same number and the same commands replay one.
+
+A post's spot is its top left corner, and the foreman picks one if you don't. He spares your paying
+names, then their words, and then looks for a spot that will last the night, low down and on a thin
+pile. A tear's reply names each poster of yours, for a running contract, that it loses you by morning.
 
 `estimate` prints tomorrow's account and how your promises would stand, if no other crew came out.
 `estimate WALL` lists every sheet there, however buried, and says for each morning of the forecast
@@ -119,16 +122,29 @@ The rules below share two gaps, which are only tested:
 - It's only tested that it picks the right contract, adds up the totals (even tomorrow's), says rightly
   whether they win the stake, and warns you whenever later rain could change them.
 
+**The foreman**
+- By his count of your paying names and their words, no spot does less harm than his. His poster lasts
+  the night if it could at any spot that does no more. The count itself is only tested, as is his
+  choice among the spots that remain.
+- He goes by your paste, your contracts, tonight's weather and the wall as the cart's earlier jobs
+  leave it, so his spot gives away neither the rivals' plans nor any later weather.
+
+**A tear's reply**
+- It has one line for each poster of yours on that wall, for a running contract, that would be up
+  tomorrow morning without the tear and won't be with it, whatever the rivals paste. The first pasted
+  comes first, and no other sheet has a line. The line's wording is only tested.
+- Those lines give away neither the rivals' plans nor any weather after tonight's.
+
 ## What's only tested
-Besides what's named above: the crowds' sizes, the mix of weather, the offers, the foreman, the news,
-reading the commands, that a fair order is taken, and that play stops at bankruptcy or on day 30.
+Besides what's named above: the crowds' sizes, the mix of weather, the offers, the news, reading the
+commands, that a fair order is taken, and that play stops at bankruptcy or on day 30.
 
 A [referee](src/referee.tests) that knows only the printed rules checks the walls, account, contracts
 and poll on each morning's screen, through whole months and drawn orders. It checks the estimates too,
 with its own model of the rain. The walls are also compared with a model that keeps a pile of paper at
-each spot, and the foreman and Miss Pym with every spot that they could have picked. Each offer is
-tested to have a promise that the cart could keep if nothing were covered, and a stake that's no more
-than those readers would pay.
+each spot, and the foreman and Miss Pym with every spot that they could have picked. A tear's reply is
+compared with the real mornings with and without it. Each offer is tested to have a promise that the
+cart could keep if nothing were covered, and a stake that's no more than those readers would pay.
 
 ## What's checked at run time
 That a poster fits its wall, that a torn sheet exists and that no night follows the end of the game

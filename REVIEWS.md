@@ -1,5 +1,7 @@
 # Reviews
 
+The owner has since answered all four of the questions below, and NOTES.md has the rules.
+
 ## 2027-01-07, at 9ac59a7: no bug found
 
 ### For the owner to decide
