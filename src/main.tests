@@ -21,7 +21,13 @@ test "a game's number repeats it" with scenarios {
     first = run_command("", input: "go\ngo\n")
     number = first.stdout.split_in(ascii_set("()")).list()[1].trim_prefix("game ")
     expect run_command("--seed {number}", input: "go\ngo\n") == first
-    expect run_command("--seed soon").exit_code == 2
+  })
+}
+
+test "a game's number has to be a number" with scenarios {
+  with_tool(() => {
+    refused = run_command("--seed soon")
+    expect refused.exit_code == 2 and refused.stdout == "" and refused.stderr.contains("integer")
   })
 }
 
