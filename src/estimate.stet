@@ -1,12 +1,12 @@
 // Tomorrow's account, supposing that no other crew comes out tonight.
 import ./clients { Client }
 import ./contracts { Contract }
-import ./game { Account, Game, Night, earnings, is_credited, rained_on, settle }
+import ./game { Account, Game, Night, earnings, is_credited, settle }
 import ./reading { Rate, Takings, covering_never_pays, takings }
 import ./reports { account_lines }
 import ./rivals
 import ./town { Day, Site, Town, polling_day }
-import ./weather { rain_ignores_later_sheets }
+import ./weather { rain_ignores_later_sheets, town_after_rain }
 
 // `running` has the contracts that run beyond `day`, with that morning's readers counted.
 pub data Estimate { day: Day, account: Account, till: Int, running: List<Contract> }
@@ -14,7 +14,7 @@ pub data Estimate { day: Day, account: Account, till: Int, running: List<Contrac
 fn undisturbed_dawn(game: Game) -> Town {
   require game.day < polling_day
 
-  rained_on(game.planned_town(), game.forecast()[0])
+  town_after_rain(game.planned_town(), game.tonights_weather())
 }
 
 pub fn estimate_for(game: Game) -> Estimate {
@@ -78,7 +78,8 @@ pub fn estimate_lines(estimate: Estimate) -> List<Text> {
 
 // The rivals' dice and the later weather have no part in an estimate.
 pub proof fn gives_nothing_away(game: Game, twin: Game) {
-  require game.day < polling_day, game.day == twin.day, game.forecast()[0] == twin.forecast()[0]
+  require game.day < polling_day, game.day == twin.day
+  require game.tonights_weather() == twin.tonights_weather()
   require game.town == twin.town, game.cart == twin.cart, game.till == twin.till
   require game.book == twin.book, game.election == twin.election
   claim if estimate_for(game) returns estimate {

@@ -10,7 +10,7 @@ import ./reading { Takings, read_sheet, shows_players_name, takings }
 import ./rivals
 import ./town { Day, Site, Town, polling_day }
 import ./wall { Placement }
-import ./weather { Weather, is_rained_on, rain_on, roll_weather }
+import ./weather { Weather, is_rained_on, roll_weather, town_after_rain }
 
 // All money is in pence.
 pub const opening_till = 3000
@@ -110,6 +110,12 @@ pub fn Game.forecast(self) -> List<Weather> {
   claim result.size == min(3, polling_day - @day)
 
   copy @nights[@day - 1..].first_items(3)
+}
+
+pub fn Game.tonights_weather(self) -> Weather {
+  claim result == @forecast()[0]
+
+  @nights[@day - 1]
 }
 
 // The walls as the player's crew will leave them tonight, before anyone else comes by.
@@ -247,25 +253,6 @@ pub spec fn is_credited(before: Contract, after: Contract, earned: Earnings) -> 
     and after.readers == before.readers + earned.walls.sum(wall => wall.most_readers)
 }
 
-pub fn rained_on(town: Town, weather: Weather) -> Town {
-  claim every site: Site { is_rained_on(town.wall(site), result.wall(site), weather) }
-
-  var dawn = copy town
-  for done, site in Site.all {
-    invariant every other: Site {
-      if Int(other) < done {
-        is_rained_on(town.wall(other), dawn.wall(other), weather)
-      } else {
-        dawn.wall(other) == town.wall(other)
-      }
-    }
-
-    rain_on(edit dawn.wall(site), weather)
-  }
-
-  dawn
-}
-
 // The player's crew goes out first, then the rivals, then the rain falls.
 pub fn Game.tonight(self) -> Night {
   require @day < polling_day
@@ -283,7 +270,7 @@ pub fn Game.tonight(self) -> Night {
   claim result.revenges <= rivals.insults(@town, result.dusk)
 
   // The weather is as forecast, and falls once on every wall.
-  claim result.weather == @forecast()[0]
+  claim result.weather == @tonights_weather()
   claim every site: Site {
     is_rained_on(result.midnight.wall(site), result.dawn.wall(site), result.weather)
   }
@@ -299,8 +286,8 @@ pub fn Game.tonight(self) -> Night {
     revenges += 1
   }
 
-  weather = @nights[@day - 1]
-  dawn = rained_on(midnight, weather)
+  weather = @tonights_weather()
+  dawn = town_after_rain(midnight, weather)
   Night { dusk, midnight, dawn, weather, revenges }
 }
 
@@ -365,7 +352,7 @@ pub fn Game.pass_night(edit self) -> Morning {
   claim every site: Site { @town.wall(site).keeps_sheets_of((old @town).wall(site)) }
 
   // The forecast is never wrong, whether for tonight or for the nights after.
-  claim result.news.weather == (old self).forecast()[0]
+  claim result.news.weather == (old self).tonights_weather()
   claim (old self).forecast()[1..].is_prefix_of(@forecast())
 
   // A wall only pays if the name shows there as the player sees it in the morning.

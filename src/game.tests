@@ -6,6 +6,7 @@ import ./reading { is_name_legible, read_sheet }
 import ./reports
 import ./samples { AnyPlacement, big, harm_done, pasted_by, reply_to, small }
 import ./wall { Wall, placements_of }
+import ./weather { rain_on }
 
 fn game_with_a_client(seed: Int) -> (Game, Contract) {
   var game = Game(seed)
@@ -373,7 +374,7 @@ test "unless it says otherwise, a client's estimate is true of the weather that 
           break
         }
 
-        town = rained_on(town, game.nights[day - 2])
+        town = town_after_rain(town, game.nights[day - 2])
         expect prospect.gains[day - game.day - 1] == earnings(town, day, contract).readers()
       }
     }

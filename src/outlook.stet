@@ -166,7 +166,7 @@ pub proof fn rain_falls_as_foreseen(
 ) {
   require game.day < polling_day, night == game.tonight()
   require foreseen.sheets.is_prefix_of(night.dusk.wall(site).sheets)
-  require is_rained_on(foreseen, next, game.forecast()[0])
+  require is_rained_on(foreseen, next, game.tonights_weather())
   claim next.sheets.is_prefix_of(night.dawn.wall(site).sheets)
 
   rain_ignores_later_sheets(
@@ -191,19 +191,19 @@ pub proof fn losses_come_true(
 ) {
   require untorn.day < polling_day, untorn_night == untorn.tonight()
   require torn.day < polling_day, torn_night == torn.tonight()
-  require untorn.forecast()[0] == torn.forecast()[0]
+  require untorn.tonights_weather() == torn.tonights_weather()
   require lost == lost_by_tear(
     untorn.planned_town().wall(site),
     torn.planned_town().wall(site),
     torn.clients(),
-    torn.forecast()[0],
+    torn.tonights_weather(),
   )
   claim every id: Int {
     lost.has(id)
       == is_lost(untorn_night.dawn.wall(site), torn_night.dawn.wall(site), torn.clients(), id)
   }
 
-  weather = torn.forecast()[0]
+  weather = torn.tonights_weather()
   untorn_foreseen = after_rain(untorn_night.dusk.wall(site), weather)
   torn_foreseen = after_rain(torn_night.dusk.wall(site), weather)
   ours_last_as_foreseen(untorn, untorn_night, site, untorn_foreseen)
@@ -212,7 +212,7 @@ pub proof fn losses_come_true(
 
 proof fn ours_last_as_foreseen(game: Game, night: Night, site: Site, foreseen: Wall) {
   require game.day < polling_day, night == game.tonight()
-  require is_rained_on(night.dusk.wall(site), foreseen, game.forecast()[0])
+  require is_rained_on(night.dusk.wall(site), foreseen, game.tonights_weather())
   claim foreseen.sheets.is_prefix_of(night.dawn.wall(site).sheets)
   claim every id: Int {
     every client: Client {

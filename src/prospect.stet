@@ -1,12 +1,12 @@
 // How one promise would end, if nobody pastes or tears after the player's crew tonight.
 import ./contracts { Contract }
 import ./estimate { estimate_for }
-import ./game { Game, earnings, rained_on }
+import ./game { Game, earnings }
 import ./reading { takings }
 import ./reports { money }
 import ./town { Day, Site, Town }
 import ./wall { Wall }
-import ./weather { Weather, after_rain }
+import ./weather { Weather, after_rain, town_after_rain }
 
 // `gains` has the readers of each morning from `first_day` to the contract's last. If rain
 // that isn't forecast yet could change them, `unsure_from` is the first morning beyond the
@@ -19,12 +19,12 @@ fn foreseen_towns(town: Town, forecast: [Weather], nights: Size) -> List<Town> {
   claim result.size == nights + 1 and result[0] == town
   claim every night in 0..nights {
     result[night + 1]
-      == rained_on(result[night], if night < forecast.size { forecast[night] } else { :dry })
+      == town_after_rain(result[night], if night < forecast.size { forecast[night] } else { :dry })
   }
 
   var towns: List<Town> = [town]
   for night in 0..nights {
-    towns.push(rained_on(towns[night], forecast.get(night) else :dry))
+    towns.push(town_after_rain(towns[night], forecast.get(night) else :dry))
   }
 
   towns

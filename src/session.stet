@@ -169,7 +169,7 @@ fn post(edit game: Game, posting: Posting) -> List<Text> {
     planned = (old game).planned_town().wall(posting.site)
     game.cart.jobs.last() is some(:post(_, chosen, paste))
       and chosen
-        == foremans_choice(planned, chosen.poster, paste, game.clients(), game.forecast()[0])
+        == foremans_choice(planned, chosen.poster, paste, game.clients(), game.tonights_weather())
   }
 
   poster = Poster { client: posting.client, format: posting.format, crew: :player }
@@ -177,12 +177,12 @@ fn post(edit game: Game, posting: Posting) -> List<Text> {
     Placement { poster, corner }
   } else {
     wall = game.planned_town().wall(posting.site)
-    foremans_choice(wall, poster, posting.paste, game.clients(), game.forecast()[0])
+    foremans_choice(wall, poster, posting.paste, game.clients(), game.tonights_weather())
   }
 
   game.post(posting.site, placement, posting.paste)
   var lines = preview(game, posting.site)
-  if not newest_survives(game.planned_town().wall(posting.site), game.forecast()[0]) {
+  if not newest_survives(game.planned_town().wall(posting.site), game.tonights_weather()) {
     lines.push("That won't last the night.")
   }
 
@@ -199,13 +199,14 @@ fn tear(edit game: Game, site: Site, spot: Spot) -> List<Text> {
   // The rest is a line for each loss, which is worked out from nothing that's secret.
   claim if succeeds {
     (before, after) = ((old game).planned_town().wall(site), game.planned_town().wall(site))
-    ids = lost_by_tear(before, after, game.clients(), game.forecast()[0])
+    ids = lost_by_tear(before, after, game.clients(), game.tonights_weather())
     result == preview(game, site) + ids.map(id => loss_line(before.sheets[id].placement))
   }
 
   untorn = game.planned_town().wall(site)
   game.tear(site, spot)
-  lost = lost_by_tear(untorn, game.planned_town().wall(site), game.clients(), game.forecast()[0])
+  lost =
+    lost_by_tear(untorn, game.planned_town().wall(site), game.clients(), game.tonights_weather())
   var lines = preview(game, site)
   spec shown = lines
   lines += lost.map(id => loss_line(untorn.sheets[id].placement))

@@ -1,5 +1,6 @@
 // The rain, and what it does to thick layers of paper.
 import random
+import ./town { Site, Town }
 import ./wall { Wall, has_a_hold }
 
 // `soak` is the grip that a sheet loses in one night for each layer of paper under it.
@@ -64,6 +65,25 @@ pub fn after_rain(wall: Wall, weather: Weather) -> Wall {
   var after = copy wall
   rain_on(edit after, weather)
   after
+}
+
+pub fn town_after_rain(town: Town, weather: Weather) -> Town {
+  claim every site: Site { is_rained_on(town.wall(site), result.wall(site), weather) }
+
+  var dawn = copy town
+  for done, site in Site.all {
+    invariant every other: Site {
+      if Int(other) < done {
+        is_rained_on(town.wall(other), dawn.wall(other), weather)
+      } else {
+        dawn.wall(other) == town.wall(other)
+      }
+    }
+
+    rain_on(edit dawn.wall(site), weather)
+  }
+
+  dawn
 }
 
 // What the rain does to a sheet depends only on those that were pasted before it.
