@@ -1,10 +1,11 @@
 // Where the foreman puts a poster when the player doesn't name a spot.
 import ./cart { Paste }
 import ./clients { Client }
+import ./foresight { would_last }
 import ./poster { Poster, Strip }
 import ./reading { high_rows, legible_ids, legible_words }
-import ./wall { Placement, Wall, has_a_hold, is_pasted, placements_of }
-import ./weather { Weather, after_rain, is_rained_on, rain_ignores_later_sheets }
+import ./wall { Placement, Wall, placements_of }
+import ./weather { Weather, after_rain }
 
 // What the crowd can read of a poster that the player is paid for.
 data Showing { name: Strip, words: List<Strip> }
@@ -32,19 +33,6 @@ fn harm(ours: [Showing], choice: Placement) -> (Int, Int) {
     ours.count(showing => choice.overlaps(showing.name)),
     ours.sum(showing => showing.words_spoiled_by(choice)),
   )
-}
-
-// Whether a new poster would touch brick, or a sheet that's still up at `dawn`.
-fn keeps_a_hold(wall: Wall, dawn: Wall, choice: Placement) -> Bool {
-  choice.spots().any(spot => wall.top_at(spot) is not some(id) or dawn.sheets[id].is_up())
-}
-
-// Whether a new poster would keep both some grip and a hold. `dawn` is the wall after this weather,
-// without the poster, so that the rain is worked out once and not for every choice.
-fn would_last(wall: Wall, dawn: Wall, choice: Placement, paste: Paste, weather: Weather) -> Bool {
-  if weather is :dry { return true }
-
-  weather.soak * wall.thickness(choice) < paste.grip and keeps_a_hold(wall, dawn, choice)
 }
 
 // He spares the names that the player is paid for, then their messages. After that he wants the
@@ -82,46 +70,4 @@ pub fn foremans_choice(
     )
   )
   choices[best else panic("every poster fits somewhere")]
-}
-
-// He's never wrong about a spot: a poster that's really pasted and rained on lasts just when he
-// expects it to.
-pub proof fn judges_the_rain_rightly(
-  wall: Wall,
-  dawn: Wall,
-  pasted: Wall,
-  pasted_dawn: Wall,
-  choice: Placement,
-  paste: Paste,
-  weather: Weather,
-) {
-  require is_pasted(wall, pasted, choice, paste.grip)
-  require is_rained_on(wall, dawn, weather), is_rained_on(pasted, pasted_dawn, weather)
-  claim if would_last(wall, dawn, choice, paste, weather) returns lasts {
-    lasts == pasted_dawn.sheets[wall.sheets.size].is_up()
-  }
-
-  new = wall.sheets.size
-  rain_ignores_later_sheets(wall, dawn, pasted, pasted_dawn, weather, new)
-  prove pasted.layers_under(new) == wall.thickness(choice)
-
-  // That settles its grip. The rest matches the spots that it covers with the sheets that hold it.
-  prove if pasted_dawn.sheets[new].is_up() { has_a_hold(pasted_dawn.sheets, new) }
-  prove every spot in choice.spots() {
-    if wall.top_at(spot) is some(id) { pasted.sheets[new].stuck_to.has(id) }
-  }
-
-  prove every spot in choice.spots() {
-    if wall.top_at(spot) is not some(id) or dawn.sheets[id].is_up() {
-      has_a_hold(pasted_dawn.sheets, new)
-    }
-  }
-
-  prove every id in pasted.sheets[new].stuck_to {
-    any spot in choice.spots() { wall.top_at(spot) == id }
-  }
-
-  prove if keeps_a_hold(wall, dawn, choice) returns is_held {
-    is_held or every id in pasted.sheets[new].stuck_to { not dawn.sheets[id].is_up() }
-  }
 }

@@ -1,5 +1,6 @@
 // What the forecast's rain will do to each sheet on a wall, if nobody pastes or tears there.
 import ./clients { Client }
+import ./foresight { foreseen, rain_falls_as_foreseen }
 import ./game { Game, Night }
 import ./picture {
   char_at, right_column, shows_site, shows_wall, site_stays_shown, side_by_side, site_picture,
@@ -9,7 +10,7 @@ import ./reading { is_name_legible, is_uncovered }
 import ./rivals
 import ./town { Day, Site, Town, polling_day }
 import ./wall { Sheet, Wall, has_a_hold, wall_height, wall_width }
-import ./weather { Weather, after_rain, grip_lost, is_rained_on, rain_ignores_later_sheets }
+import ./weather { Weather, after_rain, grip_lost, is_rained_on }
 
 // A sheet `peels` or is `dragged` on the night that it falls, and is `gone` after that.
 table State | label: Str {
@@ -18,16 +19,6 @@ table State | label: Str {
   peels     | "peels"
   dragged   | "dragged"
   gone      | "-"
-}
-
-// The wall as it is, and then on the morning after each night of the forecast.
-fn foreseen_walls(wall: Wall, forecast: [Weather]) -> List<Wall> {
-  claim result.size == forecast.size + 1 and result[0] == wall
-  claim every night, weather in forecast { is_rained_on(result[night], result[night + 1], weather) }
-
-  var walls: List<Wall> = [wall]
-  for night, weather in forecast { walls.push(after_rain(walls[night], weather)) }
-  walls
 }
 
 fn state_on(wall: Wall, id: Int) -> State {
@@ -89,7 +80,7 @@ pub fn outlook_lines(town: Town, site: Site, day: Day, forecast: [Weather]) -> L
       and shows_wall(result, 2, right_column + 2, dawn)
   }
 
-  walls = foreseen_walls(town.wall(site), forecast)
+  walls = foreseen(town.wall(site), forecast, forecast.size)
   var morning: List<Text> = ["  Morning of day {day}"]
   morning.append(wall_picture(walls[1]))
   var lines = side_by_side(site_picture(town, site, day), morning)
@@ -115,13 +106,6 @@ pub fn outlook_lines(town: Town, site: Site, day: Day, forecast: [Weather]) -> L
   proof site_stays_shown(pictures, lines, 0, 0, 0, town, site, day)
   prove shows_wall(lines, 2, right_column + 2, walls[1])
   lines
-}
-
-// Whether the sheet that was pasted last is still up after a night of this weather.
-pub fn newest_survives(wall: Wall, weather: Weather) -> Bool {
-  require not wall.sheets.is_empty()
-
-  after_rain(wall, weather).sheets[wall.sheets.size - 1].is_up()
 }
 
 // A poster of the player's, for one of these clients, is up at one dawn and down at the other.
@@ -151,32 +135,6 @@ pub fn lost_by_tear(untorn: Wall, torn: Wall, clients: [Client], weather: Weathe
   }
 
   ids
-}
-
-// Say that a foreseen wall is the bottom of the one that the crew leaves, down to each sheet's
-// grip. Then whatever the rivals paste, the next foreseen wall is the bottom of the morning's. That
-// carries on through the forecast, since `planned_town` leaves a wall's sheets alone unless one is
-// torn.
-pub proof fn rain_falls_as_foreseen(
-  game: Game,
-  night: Night,
-  site: Site,
-  foreseen: Wall,
-  next: Wall,
-) {
-  require game.day < polling_day, night == game.tonight()
-  require foreseen.sheets.is_prefix_of(night.dusk.wall(site).sheets)
-  require is_rained_on(foreseen, next, game.tonights_weather())
-  claim next.sheets.is_prefix_of(night.dawn.wall(site).sheets)
-
-  rain_ignores_later_sheets(
-    foreseen,
-    next,
-    night.midnight.wall(site),
-    night.dawn.wall(site),
-    night.weather,
-    foreseen.sheets.size,
-  )
 }
 
 // Whatever the rivals paste on either night, a tear is said to lose just the posters that are up on
@@ -210,16 +168,16 @@ pub proof fn losses_come_true(
   ours_last_as_foreseen(torn, torn_night, site, torn_foreseen)
 }
 
-proof fn ours_last_as_foreseen(game: Game, night: Night, site: Site, foreseen: Wall) {
+proof fn ours_last_as_foreseen(game: Game, night: Night, site: Site, foreseen_dawn: Wall) {
   require game.day < polling_day, night == game.tonight()
-  require is_rained_on(night.dusk.wall(site), foreseen, game.tonights_weather())
-  claim foreseen.sheets.is_prefix_of(night.dawn.wall(site).sheets)
+  require is_rained_on(night.dusk.wall(site), foreseen_dawn, game.tonights_weather())
+  claim foreseen_dawn.sheets.is_prefix_of(night.dawn.wall(site).sheets)
   claim every id: Int {
     every client: Client {
-      foreseen.has_up(id, :player, client) == night.dawn.wall(site).has_up(id, :player, client)
+      foreseen_dawn.has_up(id, :player, client) == night.dawn.wall(site).has_up(id, :player, client)
     }
   }
 
-  rain_falls_as_foreseen(game, night, site, night.dusk.wall(site), foreseen)
+  rain_falls_as_foreseen(game, night, site, night.dusk.wall(site), foreseen_dawn)
   rivals.none_is_the_players(night.dusk, night.midnight, site)
 }

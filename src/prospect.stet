@@ -1,34 +1,18 @@
 // How one promise would end, if nobody pastes or tears after the player's crew tonight.
 import ./contracts { Contract }
 import ./estimate { estimate_for }
+import ./foresight { foreseen }
 import ./game { Game, earnings }
 import ./reading { takings }
 import ./reports { money }
 import ./town { Day, Site, Town }
 import ./wall { Wall }
-import ./weather { Weather, after_rain, town_after_rain }
+import ./weather { Weather, after_rain }
 
 // `gains` has the readers of each morning from `first_day` to the contract's last. If rain
 // that isn't forecast yet could change them, `unsure_from` is the first morning beyond the
 // forecast.
 pub data Prospect { contract: Contract, first_day: Day, gains: List<Size>, unsure_from: Day? }
-
-// The town as it is, and then on the morning after each of so many nights. The weather beyond the
-// forecast is a secret, so those nights are taken as dry.
-fn foreseen_towns(town: Town, forecast: [Weather], nights: Size) -> List<Town> {
-  claim result.size == nights + 1 and result[0] == town
-  claim every night in 0..nights {
-    result[night + 1]
-      == town_after_rain(result[night], if night < forecast.size { forecast[night] } else { :dry })
-  }
-
-  var towns: List<Town> = [town]
-  for night in 0..nights {
-    towns.push(town_after_rain(towns[night], forecast.get(night) else :dry))
-  }
-
-  towns
-}
 
 fn readers_on(wall: Wall, site: Site, day: Day, contract: Contract) -> Size {
   takings(wall, site, day, contract.client, contract.rate)?.most_readers else 0
@@ -60,13 +44,13 @@ pub fn prospect_for(game: Game, contract: Contract) -> Prospect {
 
   // Each morning is counted by a real morning's rule, with that day's crowds.
   claim every night, gain in result.gains {
-    towns = foreseen_towns(game.planned_town(), game.forecast(), result.gains.size)
+    towns = foreseen(game.planned_town(), game.forecast(), result.gains.size)
     gain == earnings(towns[night + 1], game.day + 1 + night, contract).readers()
   }
 
   (first_day, nights) = (game.day + 1, contract.last_day - game.day)
   forecast = game.forecast()
-  towns = foreseen_towns(game.planned_town(), forecast, nights)
+  towns = foreseen(game.planned_town(), forecast, nights)
   gains = List.filled_by(nights, night => {
     earnings(towns[night + 1], first_day + night, contract).readers()
   })

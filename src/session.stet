@@ -5,9 +5,10 @@ import ./commands { Command, Mistake, Posting, Verb, parse_command }
 import ./contracts { NoDeal }
 import ./estimate { estimate_for, estimate_lines }
 import ./foreman { foremans_choice }
+import ./foresight { newest_lasts }
 import ./game { Ending, Game, Refusal, opening_till }
 import ./news { news_lines }
-import ./outlook { lost_by_tear, newest_survives, outlook_lines }
+import ./outlook { lost_by_tear, outlook_lines }
 import ./picture {
   shows_site, shows_town, site_picture, site_stays_shown, spot_name, town_picture, town_stays_shown,
 }
@@ -182,7 +183,7 @@ fn post(edit game: Game, posting: Posting) -> List<Text> {
 
   game.post(posting.site, placement, posting.paste)
   var lines = preview(game, posting.site)
-  if not newest_survives(game.planned_town().wall(posting.site), game.tonights_weather()) {
+  if not newest_lasts(game.planned_town().wall(posting.site), game.tonights_weather()) {
     lines.push("That won't last the night.")
   }
 
