@@ -1,16 +1,13 @@
 // What the forecast's rain will do to each sheet on a wall, if nobody pastes or tears there.
-import ./clients { Client }
-import ./foresight { foreseen, rain_falls_as_foreseen }
-import ./game { Game, Night }
+import ./foresight { foreseen }
 import ./picture {
   char_at, right_column, shows_site, shows_wall, site_stays_shown, side_by_side, site_picture,
   spot_name, wall_picture,
 }
 import ./reading { is_name_legible, is_uncovered }
-import ./rivals
-import ./town { Day, Site, Town, polling_day }
+import ./town { Day, Site, Town }
 import ./wall { Sheet, Wall, has_a_hold, wall_height, wall_width }
-import ./weather { Weather, after_rain, grip_lost, is_rained_on }
+import ./weather { Weather, grip_lost, is_rained_on }
 
 // A sheet `peels` or is `dragged` on the night that it falls, and is `gone` after that.
 table State | label: Str {
@@ -106,78 +103,4 @@ pub fn outlook_lines(town: Town, site: Site, day: Day, forecast: [Weather]) -> L
   proof site_stays_shown(pictures, lines, 0, 0, 0, town, site, day)
   prove shows_wall(lines, 2, right_column + 2, walls[1])
   lines
-}
-
-// A poster of the player's, for one of these clients, is up at one dawn and down at the other.
-spec fn is_lost(untorn_dawn: Wall, torn_dawn: Wall, clients: [Client], id: Int) -> Bool {
-  clients.any(client => untorn_dawn.has_up(id, :player, client))
-    and torn_dawn.sheets.get(id) is some(sheet)
-    and not sheet.is_up()
-}
-
-// The ids of the player's posters for these clients that would last a night of this weather on the
-// `untorn` wall, but not on the `torn` one.
-pub fn lost_by_tear(untorn: Wall, torn: Wall, clients: [Client], weather: Weather) -> List<Int> {
-  require torn.sheets.size == untorn.sheets.size
-  claim after_rain(untorn, weather) returns _ and after_rain(torn, weather) returns _
-  claim every id: Int {
-    result.has(id) == is_lost(after_rain(untorn, weather), after_rain(torn, weather), clients, id)
-  }
-
-  // Each is named once, and the first pasted comes first.
-  claim every at in 1..result.size { result[at - 1] < result[at] }
-
-  (untorn_dawn, torn_dawn) = (after_rain(untorn, weather), after_rain(torn, weather))
-  var ids = List<Int>()
-  for id, sheet in untorn_dawn.sheets {
-    comes_down = sheet.is_up() and not torn_dawn.sheets[id].is_up()
-    if comes_down and sheet.placement.poster.is_ours(clients) { ids.push(id) }
-  }
-
-  ids
-}
-
-// Whatever the rivals paste on either night, a tear is said to lose just the posters that are up on
-// the real morning without it, and not on the real morning with it.
-pub proof fn losses_come_true(
-  untorn: Game,
-  untorn_night: Night,
-  torn: Game,
-  torn_night: Night,
-  site: Site,
-  lost: List<Int>,
-) {
-  require untorn.day < polling_day, untorn_night == untorn.tonight()
-  require torn.day < polling_day, torn_night == torn.tonight()
-  require untorn.tonights_weather() == torn.tonights_weather()
-  require lost == lost_by_tear(
-    untorn.planned_town().wall(site),
-    torn.planned_town().wall(site),
-    torn.clients(),
-    torn.tonights_weather(),
-  )
-  claim every id: Int {
-    lost.has(id)
-      == is_lost(untorn_night.dawn.wall(site), torn_night.dawn.wall(site), torn.clients(), id)
-  }
-
-  weather = torn.tonights_weather()
-  untorn_foreseen = after_rain(untorn_night.dusk.wall(site), weather)
-  torn_foreseen = after_rain(torn_night.dusk.wall(site), weather)
-  ours_last_as_foreseen(untorn, untorn_night, site, untorn_foreseen)
-  ours_last_as_foreseen(torn, torn_night, site, torn_foreseen)
-}
-
-proof fn ours_last_as_foreseen(game: Game, night: Night, site: Site, foreseen_dawn: Wall) {
-  require game.day < polling_day, night == game.tonight()
-  require is_rained_on(night.dusk.wall(site), foreseen_dawn, game.tonights_weather())
-  claim foreseen_dawn.sheets.is_prefix_of(night.dawn.wall(site).sheets)
-  claim every id: Int {
-    every client: Client {
-      foreseen_dawn.has_up(id, :player, client) == night.dawn.wall(site).has_up(id, :player, client)
-    }
-  }
-
-  rain_falls_as_foreseen(game, night, site, night.dusk.wall(site), foreseen_dawn)
-  rivals.none_is_the_players(night.dusk, night.midnight, site)
 }

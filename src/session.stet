@@ -5,10 +5,9 @@ import ./commands { Command, Mistake, Posting, Verb, parse_command }
 import ./contracts { NoDeal }
 import ./estimate { estimate_for, estimate_lines }
 import ./foreman { foremans_choice }
-import ./foresight { newest_lasts }
 import ./game { Ending, Game, Refusal, opening_till }
 import ./news { news_lines }
-import ./outlook { lost_by_tear, outlook_lines }
+import ./outlook { outlook_lines }
 import ./picture {
   shows_site, shows_town, site_picture, site_stays_shown, spot_name, town_picture, town_stays_shown,
 }
@@ -18,6 +17,7 @@ import ./reports { account_lines, book_lines, cart_line, forecast_line, money, p
 import ./survey { survey_lines }
 import ./town { Day, Site, Town, polling_day, weekday_name }
 import ./wall { Placement, wall_height, wall_width }
+import ./warnings { post_warnings, tear_warnings }
 
 const rules_text: Str = embed "rules.txt"
 
@@ -156,6 +156,16 @@ fn preview(game: Game, site: Site) -> List<Text> {
   wall + [status]
 }
 
+fn warned_preview(game: Game, site: Site, warnings: [Text]) -> List<Text> {
+  claim previews(result, game, site) and result == preview(game, site) + warnings
+
+  var lines = preview(game, site)
+  spec shown = lines
+  lines.extend(warnings)
+  proof site_stays_shown(shown, lines, 0, 0, 0, game.planned_town(), site, crowd_day(game))
+  lines
+}
+
 fn accept(edit game: Game, client: Client) -> List<Text> {
   contract = game.accept(client)
   promise = "{contract.promised.with_commas()} readers by day {contract.last_day}"
@@ -182,16 +192,8 @@ fn post(edit game: Game, posting: Posting) -> List<Text> {
   }
 
   game.post(posting.site, placement, posting.paste)
-  var lines = preview(game, posting.site)
-  if not newest_lasts(game.planned_town().wall(posting.site), game.tonights_weather()) {
-    lines.push("That won't last the night.")
-  }
-
-  lines
-}
-
-fn loss_line(placement: Placement) -> Text {
-  "That loses your {placement.poster.client.title} poster at {spot_name(placement.corner)}."
+  posted = game.planned_town().wall(posting.site)
+  warned_preview(game, posting.site, post_warnings(posted, game.tonights_weather()))
 }
 
 fn tear(edit game: Game, site: Site, spot: Spot) -> List<Text> {
@@ -200,19 +202,14 @@ fn tear(edit game: Game, site: Site, spot: Spot) -> List<Text> {
   // The rest is a line for each loss, which is worked out from nothing that's secret.
   claim if succeeds {
     (before, after) = ((old game).planned_town().wall(site), game.planned_town().wall(site))
-    ids = lost_by_tear(before, after, game.clients(), game.tonights_weather())
-    result == preview(game, site) + ids.map(id => loss_line(before.sheets[id].placement))
+    result
+      == preview(game, site) + tear_warnings(before, after, game.clients(), game.tonights_weather())
   }
 
   untorn = game.planned_town().wall(site)
   game.tear(site, spot)
-  lost =
-    lost_by_tear(untorn, game.planned_town().wall(site), game.clients(), game.tonights_weather())
-  var lines = preview(game, site)
-  spec shown = lines
-  lines += lost.map(id => loss_line(untorn.sheets[id].placement))
-  proof site_stays_shown(shown, lines, 0, 0, 0, game.planned_town(), site, crowd_day(game))
-  lines
+  torn = game.planned_town().wall(site)
+  warned_preview(game, site, tear_warnings(untorn, torn, game.clients(), game.tonights_weather()))
 }
 
 // Whether a reply has the walls that a command should show, given the game before and after it.
