@@ -9,14 +9,15 @@ import ./game { Ending, Game, Refusal, opening_till }
 import ./news { news_lines }
 import ./outlook { outlook_lines }
 import ./picture {
-  shows_site, shows_town, site_picture, site_stays_shown, spot_name, town_picture, town_stays_shown,
+  shows_site, shows_town, site_picture, site_stays_shown, town_picture, town_stays_shown,
 }
 import ./poster { Poster, Spot }
 import ./prospect { prospect_for, prospect_lines }
+import ./refusals { mistake_text, no_deal_text, refusal_text, shortage_text }
 import ./reports { account_lines, book_lines, cart_line, forecast_line, money, poll_line }
 import ./survey { survey_lines }
 import ./town { Day, Site, Town, polling_day, weekday_name }
-import ./wall { Placement, wall_height, wall_width }
+import ./wall { Placement }
 import ./warnings { post_warnings, tear_warnings }
 
 const rules_text: Str = embed "rules.txt"
@@ -296,44 +297,6 @@ fn obey(edit game: Game, command: Command) -> Reply {
   }
 
   Reply { lines }
-}
-
-fn mistake_text(mistake: Mistake) -> Text {
-  walls = Site.all.map(site => site.name).join(", ")
-  match mistake {
-    :unknown_verb => "The crew looks blank. Try \"help\"."
-    :usage(verb) => "Say it like this: {verb.usage}"
-    :unknown_client => "There's no such client. \"contracts\" lists yours, and today's offers."
-    :unknown_wall => "The walls are {walls}."
-    :unknown_subject => "Name a client, or a wall: {walls}."
-    :bad_spot => "A spot is a row from A to I and a column from 1 to 36, such as d12."
-  }
-}
-
-fn refusal_text(refusal: Refusal) -> Text {
-  match refusal {
-    :no_contract(client) => "You have no contract with {client.title}."
-    :bare_brick => "There's only brick there."
-    :off_the_wall(placement) => {
-      format = placement.poster.format
-      last = spot_name(Spot { column: wall_width - format.width, row: wall_height - format.height })
-      "That would hang off the wall. A {format.name} poster can start from A1 to {last}."
-    }
-  }
-}
-
-fn no_deal_text(no_deal: NoDeal) -> Text {
-  match no_deal {
-    :no_offer(client) => "There's no offer from {client.title} on the table."
-    :already_serving(client) => "One candidate at a time, and you're working for {client.title}."
-  }
-}
-
-table shortage_text(shortage: Shortage) -> Str {
-  :paper => "There isn't enough paper left on the cart for that."
-  :paste => "There isn't enough paste left on the cart for that."
-  :time  => "The crew only has time to tear down one sheet a night."
-  :money => "There isn't enough in the till to pay for that."
 }
 
 pub fn answer(edit game: Game, line: Str) -> Reply {
