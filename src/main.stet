@@ -2,6 +2,7 @@ import cli
 import io
 import system
 import ./game { Game }
+import ./screens
 import ./session
 
 // Paste and Paper: run a bill-posting business during election month.
@@ -20,7 +21,7 @@ fn print_lines(lines: [Text]) {
 fn main() -> u8 {
   options = cli.read<Options>("paste-and-paper") catch e { return cli.report(e) }
   var game = Game(options.seed else Random.below(1_000_000))
-  print_lines(session.opening(game))
+  print_lines(screens.opening(game))
   loop {
     typed = io.read_stdin_line(system.no_limit) catch e {
       return io.report(1, "paste-and-paper: {e}")

@@ -34,7 +34,7 @@ test "a game's number has to be a number" with scenarios {
 test "the screen is the opening and then each reply, with nothing left out" with scenarios {
   typed = ["accept crowne", "post crowne chapel a1", "dance", "", "look", "go", "quit"]
   var game = Game(1)
-  var lines = session.opening(game)
+  var lines = screens.opening(game)
   for line in typed { lines += session.answer(edit game, line).lines }
 
   with_tool(() => {

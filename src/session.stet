@@ -1,146 +1,32 @@
 // The conversation with the player: each line that's typed gets some lines in reply.
 import ./cart { Job, Shortage }
 import ./clients { Client }
-import ./commands { Command, Mistake, Posting, Verb, parse_command }
+import ./commands { Command, Mistake, Posting, parse_command }
 import ./contracts { NoDeal }
 import ./estimate { estimate_for, estimate_lines }
 import ./foreman { foremans_choice }
-import ./game { Ending, Game, Refusal, opening_till }
-import ./news { news_lines }
+import ./game { Game, Refusal }
+import ./help { help_lines, rules_lines }
 import ./outlook { outlook_lines }
-import ./picture {
-  shows_site, shows_town, site_picture, site_stays_shown, town_picture, town_stays_shown,
-}
+import ./picture { shows_site, shows_town, site_picture, site_stays_shown }
 import ./poster { Poster, Spot }
 import ./prospect { prospect_for, prospect_lines }
 import ./refusals { mistake_text, no_deal_text, refusal_text, shortage_text }
-import ./reports { account_lines, book_lines, cart_line, forecast_line, money, poll_line }
+import ./reports { cart_line }
+import ./screens { agenda, crowd_day, farewell, morning_screen, walls_lines }
 import ./survey { survey_lines }
-import ./town { Day, Site, Town, polling_day, weekday_name }
+import ./town { Site }
 import ./wall { Placement }
 import ./warnings { post_warnings, tear_warnings }
 
-const rules_text: Str = embed "rules.txt"
-
 pub data Reply { lines: List<Text>, is_last: Bool = false }
-
-fn paragraphs(parts: [List<Text>]) -> List<Text> {
-  claim if parts.size >= 1 { parts[0].is_prefix_of(result) }
-  claim if parts.size >= 2 { (parts[0] + [""] + parts[1]).is_prefix_of(result) }
-
-  parts.join([""])
-}
-
-fn heading(day: Day) -> List<Text> {
-  claim result.size == 2
-
-  countdown = if day == polling_day {
-    "polling day"
-  } else {
-    "{(polling_day - day).with_noun("night", "nights")} to the poll"
-  }
-
-  ["", "=== Day {day}, {weekday_name(day)}: {countdown} ".pad_end(79, '=')]
-}
-
-// The crowds that matter for tonight's work are tomorrow's.
-fn crowd_day(game: Game) -> Day { min(game.day + 1, polling_day) }
-
-fn walls_lines(town: Town, day: Day) -> List<Text> {
-  claim shows_town(result, 1, town, day)
-
-  caption: List<Text> = ["The walls, with {weekday_name(day)}'s crowds:"]
-  walls = town_picture(town, day)
-  proof town_stays_shown(walls, caption + walls, 1, 0, town, day)
-  caption + walls
-}
-
-fn agenda(game: Game) -> List<Text> {
-  book_lines(game.book) + ["", poll_line(game.election), forecast_line(game), cart_line(game)]
-}
-
-fn welcome(game: Game) -> List<Text> {
-  claim result.size == 3
-
-  [
-    "PASTE AND PAPER (game {game.seed})",
-    "It's election month, and you have a cart, a crew and {money(game.till)}. Paste up your",
-    "clients' posters, and keep their names in sight until polling day.",
-  ]
-}
-
-fn first_moves(game: Game) -> Text {
-  client = game.book.offers[0].client.name
-  "Try \"accept {client}\", \"post {client} market d1\" and \"go\", or ask for \"help\"."
-}
-
-pub fn opening(game: Game) -> List<Text> {
-  claim shows_town(result, 7, game.planned_town(), crowd_day(game))
-
-  (town, day) = (game.planned_town(), crowd_day(game))
-  var lines = welcome(game)
-  lines += paragraphs([heading(game.day), walls_lines(town, day), agenda(game)])
-  lines.push(first_moves(game))
-
-  // The walls come after three lines of welcome, two of heading and a blank one.
-  prove walls_lines(town, day).is_prefix_of(lines[6..])
-  proof town_stays_shown(walls_lines(town, day), lines, 6, 1, town, day)
-  lines
-}
-
-fn help_lines() -> List<Text> {
-  Verb.all.map(verb => "  {verb.usage.pad_end(39)}{verb.purpose}") + [
-    "A SPOT is a row and a column, such as d12. Leave it out of a post, and the",
-    "foreman chooses. First letters will do, as in \"p h m d12\".",
-  ]
-}
-
-// Leaving every spot to the foreman makes about £200, and careful placing about £300.
-table reputation(till: Int) -> Str {
-  0..=4_999       => "You've kept the cart, and not much else."
-  5_000..=14_999  => "It's an honest living, if a sticky one."
-  15_000..=24_999 => "You can afford a second ladder, and your name on the cart."
-  25_000..=34_999 => "Grubb touches his cap to you in the street."
-  else            => "There's talk of you for mayor. You know just where the posters would go."
-}
-
-fn ending_lines(game: Game, ending: Ending) -> List<Text> {
-  match ending {
-    :bankrupt => ["The till is empty, and the bailiffs have taken the cart. You're bankrupt."]
-    :polling_day => [
-      poll_line(game.election),
-      "{game.election.ranking()[0].candidate.title} is elected mayor.",
-      "You began with {money(opening_till)}, and end with {money(game.till)}.",
-      reputation(game.till),
-    ]
-  }
-}
 
 fn go(edit game: Game) -> Reply {
   // The walls on the screen are the very ones that the morning paid for.
   claim shows_town(result.lines, 4, game.town, crowd_day(game))
 
   morning = game.pass_night()
-  lines = paragraphs([
-    heading(game.day),
-    walls_lines(game.town, crowd_day(game)),
-    news_lines(morning.news),
-    account_lines("ACCOUNT", morning.account, game.till),
-  ])
-  closing = if game.ending() is some(ending) { ending_lines(game, ending) } else { agenda(game) }
-  screen = paragraphs([lines, closing])
-
-  // The walls come after two lines of heading and a blank one.
-  prove walls_lines(game.town, crowd_day(game)).is_prefix_of(screen[3..])
-  proof town_stays_shown(
-    walls_lines(game.town, crowd_day(game)),
-    screen,
-    3,
-    1,
-    game.town,
-    crowd_day(game),
-  )
-  Reply { lines: screen, is_last: game.ending() is not none }
+  Reply { lines: morning_screen(game, morning), is_last: game.ending() is not none }
 }
 
 // The lines begin with a wall as the crew will leave it.
@@ -287,13 +173,10 @@ fn obey(edit game: Game, command: Command) -> Reply {
       prospect_lines(prospect_for(game, contract))
     }
     :contracts => agenda(game)
-    :rules => rules_text.lines().map(line => "{line}")
+    :rules => rules_lines()
     :help => help_lines()
     :go => return go(edit game)
-    :quit => return Reply {
-      lines: ["You hang up your brush, with {money(game.till)} in the till."],
-      is_last: true,
-    }
+    :quit => return Reply { lines: [farewell(game)], is_last: true }
   }
 
   Reply { lines }

@@ -1,4 +1,6 @@
+import ./reports { money }
 import ./samples { reply_to }
+import ./screens { opening }
 
 test "the opening's suggestion works" (seed: Int) {
   var game = Game(seed)
