@@ -1,25 +1,83 @@
 // The conversation with the player: each line that's typed gets some lines in reply.
 import ./cart { Job, Shortage }
-import ./clients { Client }
 import ./commands { Command, Mistake, Posting, parse_command }
 import ./contracts { NoDeal }
 import ./estimate { estimate_for, estimate_lines }
-import ./foreman { foremans_choice }
 import ./game { Game, Refusal }
 import ./help { help_lines, rules_lines }
+import ./orders { accept, post, previews, tear, undo }
 import ./outlook { outlook_lines }
-import ./picture { shows_site, shows_town, site_picture, site_stays_shown }
-import ./poster { Poster, Spot }
+import ./picture { shows_town }
+import ./poster { Poster }
 import ./prospect { prospect_for, prospect_lines }
 import ./refusals { mistake_text, no_deal_text, refusal_text, shortage_text }
-import ./reports { cart_line }
 import ./screens { agenda, crowd_day, farewell, morning_screen, walls_lines }
 import ./survey { survey_lines }
-import ./town { Site }
-import ./wall { Placement }
-import ./warnings { post_warnings, tear_warnings }
 
 pub data Reply { lines: List<Text>, is_last: Bool = false }
+
+pub fn answer(edit game: Game, line: Str) -> Reply {
+  // Unless the line is refused, which changes nothing, the reply has the walls that were asked for.
+  claim if parse_command(line) returns some(command) {
+    shows_its_walls(result.lines, command, old game, game)
+      or (command is :post(_) | :tear(_, _) and game == old game)
+  }
+
+  // A line is carried out as it was read, or else changes nothing. Only a night touches the till.
+  claim game == old game
+    or (parse_command(line) returns some(command)
+      and is_carried_out(command, old game, game)
+      and (command is :go or game.till == (old game).till))
+
+  {
+    command = parse_command(line) else return Reply { lines: [] }
+    obey(edit game, command)
+  } catch failure {
+    text: Text = match failure {
+      Mistake(mistake) => mistake_text(mistake)
+      Refusal(refusal) => refusal_text(refusal)
+      NoDeal(no_deal) => no_deal_text(no_deal)
+      Shortage(shortage) => shortage_text(shortage)
+    }
+
+    Reply { lines: [text] }
+  }
+}
+
+fn obey(edit game: Game, command: Command) -> Reply {
+  claim if fails { game == old game }
+  claim if succeeds { is_carried_out(command, old game, game) }
+  claim if succeeds { shows_its_walls(result.lines, command, old game, game) }
+
+  // Nothing but sending the crew out costs money, or changes a wall.
+  claim if command is not :go {
+    game.till == (old game).till and game.town == (old game).town
+  }
+
+  lines: List<Text> = match command {
+    :accept(client) => accept(edit game, client)
+    :post(posting) => post(edit game, posting)
+    :tear(site, spot) => tear(edit game, site, spot)
+    :undo => undo(edit game)
+    :look(none) => walls_lines(game.planned_town(), crowd_day(game))
+    :look(some(site)) => survey_lines(game.planned_town(), site, crowd_day(game))
+    :estimate(none) => estimate_lines(estimate_for(game))
+    :estimate(some(:wall(site))) => {
+      outlook_lines(game.planned_town(), site, crowd_day(game), game.forecast())
+    }
+    :estimate(some(:client(client))) => {
+      contract = game.book.contract_for(client) else fail Refusal.no_contract(client)
+      prospect_lines(prospect_for(game, contract))
+    }
+    :contracts => agenda(game)
+    :rules => rules_lines()
+    :help => help_lines()
+    :go => return go(edit game)
+    :quit => return Reply { lines: [farewell(game)], is_last: true }
+  }
+
+  Reply { lines }
+}
 
 fn go(edit game: Game) -> Reply {
   // The walls on the screen are the very ones that the morning paid for.
@@ -27,76 +85,6 @@ fn go(edit game: Game) -> Reply {
 
   morning = game.pass_night()
   Reply { lines: morning_screen(game, morning), is_last: game.ending() is not none }
-}
-
-// The lines begin with a wall as the crew will leave it.
-spec fn previews(lines: [Text], game: Game, site: Site) -> Bool {
-  shows_site(lines, 0, 0, game.planned_town(), site, crowd_day(game))
-}
-
-fn preview(game: Game, site: Site) -> List<Text> {
-  claim previews(result, game, site)
-
-  wall = site_picture(game.planned_town(), site, crowd_day(game))
-  status = cart_line(game)
-  proof site_stays_shown(wall, wall + [status], 0, 0, 0, game.planned_town(), site, crowd_day(game))
-  wall + [status]
-}
-
-fn warned_preview(game: Game, site: Site, warnings: [Text]) -> List<Text> {
-  claim previews(result, game, site) and result == preview(game, site) + warnings
-
-  var lines = preview(game, site)
-  spec shown = lines
-  lines.extend(warnings)
-  proof site_stays_shown(shown, lines, 0, 0, 0, game.planned_town(), site, crowd_day(game))
-  lines
-}
-
-fn accept(edit game: Game, client: Client) -> List<Text> {
-  contract = game.accept(client)
-  promise = "{contract.promised.with_commas()} readers by day {contract.last_day}"
-  ["Signed. You've promised {client.title} {promise}."]
-}
-
-fn post(edit game: Game, posting: Posting) -> List<Text> {
-  claim if succeeds { previews(result, game, posting.site) }
-
-  // The foreman knows the cart's earlier jobs and tonight's weather, and nothing that's secret.
-  claim if succeeds and posting.corner is none {
-    planned = (old game).planned_town().wall(posting.site)
-    game.cart.jobs.last() is some(:post(_, chosen, paste))
-      and chosen
-        == foremans_choice(planned, chosen.poster, paste, game.clients(), game.tonights_weather())
-  }
-
-  poster = Poster { client: posting.client, format: posting.format, crew: :player }
-  placement = if posting.corner is some(corner) {
-    Placement { poster, corner }
-  } else {
-    wall = game.planned_town().wall(posting.site)
-    foremans_choice(wall, poster, posting.paste, game.clients(), game.tonights_weather())
-  }
-
-  game.post(posting.site, placement, posting.paste)
-  posted = game.planned_town().wall(posting.site)
-  warned_preview(game, posting.site, post_warnings(posted, game.tonights_weather()))
-}
-
-fn tear(edit game: Game, site: Site, spot: Spot) -> List<Text> {
-  claim if succeeds { previews(result, game, site) }
-
-  // The rest is a line for each loss, which is worked out from nothing that's secret.
-  claim if succeeds {
-    (before, after) = ((old game).planned_town().wall(site), game.planned_town().wall(site))
-    result
-      == preview(game, site) + tear_warnings(before, after, game.clients(), game.tonights_weather())
-  }
-
-  untorn = game.planned_town().wall(site)
-  game.tear(site, spot)
-  torn = game.planned_town().wall(site)
-  warned_preview(game, site, tear_warnings(untorn, torn, game.clients(), game.tonights_weather()))
 }
 
 // Whether a reply has the walls that a command should show, given the game before and after it.
@@ -140,72 +128,5 @@ spec fn is_carried_out(command: Command, before: Game, after: Game) -> Bool {
       and after.cart.jobs == before.cart.jobs[..max(before.cart.jobs.size - 1, 0)]
     :look(_) | :estimate(_) | :contracts | :rules | :help | :quit => after == before
     :go => after.day == before.day + 1
-  }
-}
-
-fn obey(edit game: Game, command: Command) -> Reply {
-  claim if fails { game == old game }
-  claim if succeeds { is_carried_out(command, old game, game) }
-  claim if succeeds { shows_its_walls(result.lines, command, old game, game) }
-
-  // Nothing but sending the crew out costs money, or changes a wall.
-  claim if command is not :go {
-    game.till == (old game).till and game.town == (old game).town
-  }
-
-  lines: List<Text> = match command {
-    :accept(client) => accept(edit game, client)
-    :post(posting) => post(edit game, posting)
-    :tear(site, spot) => tear(edit game, site, spot)
-    :undo => if game.undo() is some(job) {
-      preview(game, job.site())
-    } else {
-      ["There's nothing to undo."]
-    }
-    :look(none) => walls_lines(game.planned_town(), crowd_day(game))
-    :look(some(site)) => survey_lines(game.planned_town(), site, crowd_day(game))
-    :estimate(none) => estimate_lines(estimate_for(game))
-    :estimate(some(:wall(site))) => {
-      outlook_lines(game.planned_town(), site, crowd_day(game), game.forecast())
-    }
-    :estimate(some(:client(client))) => {
-      contract = game.book.contract_for(client) else fail Refusal.no_contract(client)
-      prospect_lines(prospect_for(game, contract))
-    }
-    :contracts => agenda(game)
-    :rules => rules_lines()
-    :help => help_lines()
-    :go => return go(edit game)
-    :quit => return Reply { lines: [farewell(game)], is_last: true }
-  }
-
-  Reply { lines }
-}
-
-pub fn answer(edit game: Game, line: Str) -> Reply {
-  // Unless the line is refused, which changes nothing, the reply has the walls that were asked for.
-  claim if parse_command(line) returns some(command) {
-    shows_its_walls(result.lines, command, old game, game)
-      or (command is :post(_) | :tear(_, _) and game == old game)
-  }
-
-  // A line is carried out as it was read, or else changes nothing. Only a night touches the till.
-  claim game == old game
-    or (parse_command(line) returns some(command)
-      and is_carried_out(command, old game, game)
-      and (command is :go or game.till == (old game).till))
-
-  {
-    command = parse_command(line) else return Reply { lines: [] }
-    obey(edit game, command)
-  } catch failure {
-    text: Text = match failure {
-      Mistake(mistake) => mistake_text(mistake)
-      Refusal(refusal) => refusal_text(refusal)
-      NoDeal(no_deal) => no_deal_text(no_deal)
-      Shortage(shortage) => shortage_text(shortage)
-    }
-
-    Reply { lines: [text] }
   }
 }

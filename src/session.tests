@@ -1,6 +1,7 @@
 import ./reports { money }
 import ./samples { reply_to }
 import ./screens { opening }
+import ./town { Site }
 
 test "the opening's suggestion works" (seed: Int) {
   var game = Game(seed)
