@@ -1,7 +1,8 @@
 // Tomorrow's account, supposing that no other crew comes out tonight.
+import ./accounts { Account, earnings, is_credited, settle }
 import ./clients { Client }
 import ./contracts { Contract }
-import ./game { Account, Game, Night, earnings, is_credited, settle }
+import ./game { Game, Night }
 import ./reading { Rate, Takings, covering_never_pays, takings }
 import ./reports { account_lines }
 import ./rivals

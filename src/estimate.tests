@@ -1,4 +1,4 @@
-import ./game { Earnings }
+import ./accounts { Earnings }
 import ./samples { last_night, reply_to }
 
 test "an estimate is tomorrow's account, and then each promise in the order signed" {

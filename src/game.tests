@@ -3,8 +3,8 @@ import ./picture { spot_name, wall_row }
 import ./poster { Crew, Format }
 import ./prospect { prospect_for }
 import ./reading { is_name_legible, read_sheet }
-import ./reports
 import ./samples { AnyPlacement, big, harm_done, pasted_by, reply_to, small }
+import ./screens { cart_line }
 import ./wall { Wall, placements_of }
 import ./weather { rain_on }
 
@@ -41,7 +41,7 @@ test "a post has to be paid for from the till, at the day's prices" {
   expect game.post(:park, small(contract.client, 0, 0), :plain) fails cart.Shortage.money
   game.till = 95
   game.post(:park, small(contract.client, 0, 0), :plain)
-  expect reports.cart_line(game).ends_with("Spending £0.95 of £0.95.")
+  expect cart_line(game).ends_with("Spending £0.95 of £0.95.")
 }
 
 test "there are three new offers on day 1, then two a day, and none on the last two days" (
@@ -445,7 +445,7 @@ test "whichever sheet is torn, the reply names just the posters that the real mo
       var torn = copy game
       reply = reply_to(edit torn, ["tear {site.name} {spot_name(spot)}"])
       losses = losses_between(untorn, torn.tonight().dawn.wall(site), game.book)
-      expect reply.ends_with(([reports.cart_line(game)] + losses).join("\n"))
+      expect reply.ends_with(([cart_line(game)] + losses).join("\n"))
     }
 
     _ = game.pass_night()

@@ -1,7 +1,8 @@
 // Whole months, played by typing at the game and checked against what it prints.
+import ./accounts { earnings }
 import ./cart { Paste }
 import ./estimate { estimate_for }
-import ./game { Game, earnings }
+import ./game { Game }
 import ./picture { spot_name }
 import ./referee { Referee, check_outlook, check_prospect }
 import ./samples { AnyPlacement, pasted_by }

@@ -5,8 +5,7 @@ import ./foreman { foremans_choice }
 import ./game { Game }
 import ./picture { shows_site, site_picture, site_stays_shown }
 import ./poster { Poster, Spot }
-import ./reports { cart_line }
-import ./screens { crowd_day }
+import ./screens { cart_line, crowd_day }
 import ./town { Site }
 import ./wall { Placement }
 import ./warnings { post_warnings, tear_warnings }

@@ -1,8 +1,9 @@
 // How one promise would end, if nobody pastes or tears after the player's crew tonight.
+import ./accounts { earnings }
 import ./contracts { Contract }
 import ./estimate { estimate_for }
 import ./foresight { foreseen }
-import ./game { Game, earnings }
+import ./game { Game }
 import ./reading { takings }
 import ./reports { money }
 import ./town { Day, Site, Town }

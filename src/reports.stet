@@ -1,7 +1,7 @@
 // The account, the contracts and the other things that the player reads, as lines of text.
+import ./accounts { Account, Earnings }
 import ./contracts { Book, Contract }
 import ./election { Election }
-import ./game { Account, Earnings, Game }
 import ./reading { Takings }
 import ./town { Site }
 
@@ -104,17 +104,6 @@ pub fn book_lines(book: Book) -> List<Text> {
   }
 
   lines
-}
-
-pub fn cart_line(game: Game) -> Text {
-  paper = game.cart.paper_left().with_noun("roll", "rolls")
-  paste = game.cart.paste_left().with_noun("pot", "pots")
-  price = money(game.cart.price(game.day))
-  "Left: {paper} of paper, {paste} of paste. Spending {price} of {money(game.till)}."
-}
-
-pub fn forecast_line(game: Game) -> Text {
-  "Tonight: {game.forecast().map(weather => weather.name).join(", then ")}."
 }
 
 pub fn poll_line(election: Election) -> Text {

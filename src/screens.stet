@@ -1,8 +1,8 @@
-// The whole screens: the opening, each morning and the endings.
+// The opening, each morning and the endings, and the parts of them that other replies repeat.
 import ./game { Ending, Game, Morning, opening_till }
 import ./news { news_lines }
 import ./picture { shows_town, town_picture, town_stays_shown }
-import ./reports { account_lines, book_lines, cart_line, forecast_line, money, poll_line }
+import ./reports { account_lines, book_lines, money, poll_line }
 import ./town { Day, Town, polling_day, weekday_name }
 
 fn paragraphs(parts: [List<Text>]) -> List<Text> {
@@ -34,6 +34,17 @@ pub fn walls_lines(town: Town, day: Day) -> List<Text> {
   walls = town_picture(town, day)
   proof town_stays_shown(walls, caption + walls, 1, 0, town, day)
   caption + walls
+}
+
+pub fn cart_line(game: Game) -> Text {
+  paper = game.cart.paper_left().with_noun("roll", "rolls")
+  paste = game.cart.paste_left().with_noun("pot", "pots")
+  price = money(game.cart.price(game.day))
+  "Left: {paper} of paper, {paste} of paste. Spending {price} of {money(game.till)}."
+}
+
+fn forecast_line(game: Game) -> Text {
+  "Tonight: {game.forecast().map(weather => weather.name).join(", then ")}."
 }
 
 pub fn agenda(game: Game) -> List<Text> {
