@@ -1,4 +1,4 @@
-// Tomorrow's account, supposing that no other crew comes out tonight.
+// The reply to plain `estimate`: tomorrow's account, if no other crew comes out tonight.
 import ./accounts { Account, earnings, is_credited, settle }
 import ./clients { Client }
 import ./contracts { Contract }

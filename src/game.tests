@@ -1,7 +1,7 @@
 import ./cart
+import ./client_estimate { client_estimate_for }
 import ./picture { spot_name, wall_row }
 import ./poster { Crew, Format }
-import ./prospect { prospect_for }
 import ./reading { is_name_legible, read_sheet }
 import ./samples { AnyPlacement, big, harm_done, pasted_by, reply_to, small }
 import ./screens { cart_line }
@@ -366,16 +366,16 @@ test "unless it says otherwise, a client's estimate is true of the weather that 
   for orders in nights {
     for order in orders { game.try_order(Order { ..order, site }) }
     for contract in game.book.signed {
-      prospect = prospect_for(game, contract)
+      estimate = client_estimate_for(game, contract)
       var town = game.planned_town()
       for day in game.day + 1..=contract.last_day {
-        if prospect.unsure_from == day {
+        if estimate.unsure_from == day {
           expect day == game.day + 4
           break
         }
 
         town = town_after_rain(town, game.nights[day - 2])
-        expect prospect.gains[day - game.day - 1] == earnings(town, day, contract).readers()
+        expect estimate.gains[day - game.day - 1] == earnings(town, day, contract).readers()
       }
     }
 

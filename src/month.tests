@@ -4,7 +4,7 @@ import ./cart { Paste }
 import ./estimate { estimate_for }
 import ./game { Game }
 import ./picture { spot_name }
-import ./referee { Referee, check_outlook, check_prospect }
+import ./referee { Referee, check_wall_estimate, check_client_estimate }
 import ./samples { AnyPlacement, pasted_by }
 import ./session { answer }
 import ./town { Site }
@@ -74,17 +74,17 @@ fn refereed_night(edit game: Game, edit referee: Referee) -> List<Text> {
   estimate = answer(edit game, "estimate").lines
   referee.check_estimate(estimate, game)
   for contract in copy game.book.signed {
-    prospect = answer(edit game, "estimate {contract.client.name}").lines
-    check_prospect(prospect, game, contract)
+    for_client = answer(edit game, "estimate {contract.client.name}").lines
+    check_client_estimate(for_client, game, contract)
 
     // Plain `estimate` has the same readers and total for tomorrow, if it lists the promise.
     promise =
       estimate.first_where(line => line.starts_with("  {contract.client.title}: ")) else continue
-    expect promise.contains(prospect[1].cut(':').1 else panic("no morning"))
+    expect promise.contains(for_client[1].cut(':').1 else panic("no morning"))
   }
 
   site = game.cart.jobs.last()?.site() else Site.market
-  check_outlook(answer(edit game, "estimate {site.name}").lines, game, site)
+  check_wall_estimate(answer(edit game, "estimate {site.name}").lines, game, site)
 
   referee.see_off(game)
   screen = answer(edit game, "go").lines

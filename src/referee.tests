@@ -298,7 +298,7 @@ fn promise_text(contract: Contract, gained: Int, day: Int) -> Text {
 }
 
 // The reply to "estimate CLIENT", if every night beyond the forecast had the `later` weather.
-fn prospect_text(game: Game, contract: Contract, later: Weather) -> List<Text> {
+fn client_estimate_text(game: Game, contract: Contract, later: Weather) -> List<Text> {
   town = game.planned_town()
   var gains = List.filled(contract.last_day - game.day, 0)
   for site in Site.all {
@@ -336,13 +336,13 @@ fn prospect_text(game: Game, contract: Contract, later: Weather) -> List<Text> {
 }
 
 // Checks the reply to "estimate CLIENT". One that doesn't warn has to be right in wet weather too.
-pub fn check_prospect(screen: [Text], game: Game, contract: Contract) {
-  var expected = prospect_text(game, contract, :dry)
+pub fn check_client_estimate(screen: [Text], game: Game, contract: Contract) {
+  var expected = client_estimate_text(game, contract, :dry)
   warning = "The forecast ends there, and rain could change the rest. If it stays dry:"
   if contract.last_day > game.day + 3 and screen.has(warning) {
     expected.insert(4, warning)
   } else {
-    expect screen == prospect_text(game, contract, :downpour)
+    expect screen == client_estimate_text(game, contract, :downpour)
   }
 
   expect screen == expected
@@ -362,7 +362,7 @@ fn View.state_word(self, sheet: Sheet, id: Int) -> Str {
 }
 
 // Checks the reply to "estimate WALL".
-pub fn check_outlook(screen: [Text], game: Game, site: Site) {
+pub fn check_wall_estimate(screen: [Text], game: Game, site: Site) {
   var sheets = copy game.planned_town().wall(site).sheets, heading = "SHEETS Size Crew Grip Now"
   var rows = Map<Int, Text>()
   dusk = view_of(sheets)

@@ -1,18 +1,18 @@
 // The conversation with the player: each line that's typed gets some lines in reply.
 import ./cart { Job, Shortage }
+import ./client_estimate { client_estimate_for, client_estimate_lines }
 import ./commands { Command, Mistake, Posting, parse_command }
 import ./contracts { NoDeal }
 import ./estimate { estimate_for, estimate_lines }
 import ./game { Game, Refusal }
 import ./help { help_lines, rules_lines }
+import ./look_wall { look_wall_lines }
 import ./orders { accept, post, previews, tear, undo }
-import ./outlook { outlook_lines }
 import ./picture { shows_town }
 import ./poster { Poster }
-import ./prospect { prospect_for, prospect_lines }
 import ./refusals { mistake_text, no_deal_text, refusal_text, shortage_text }
 import ./screens { agenda, crowd_day, farewell, morning_screen, walls_lines }
-import ./survey { survey_lines }
+import ./wall_estimate { wall_estimate_lines }
 
 pub data Reply { lines: List<Text>, is_last: Bool = false }
 
@@ -60,14 +60,14 @@ fn obey(edit game: Game, command: Command) -> Reply {
     :tear(site, spot) => tear(edit game, site, spot)
     :undo => undo(edit game)
     :look(none) => walls_lines(game.planned_town(), crowd_day(game))
-    :look(some(site)) => survey_lines(game.planned_town(), site, crowd_day(game))
+    :look(some(site)) => look_wall_lines(game.planned_town(), site, crowd_day(game))
     :estimate(none) => estimate_lines(estimate_for(game))
     :estimate(some(:wall(site))) => {
-      outlook_lines(game.planned_town(), site, crowd_day(game), game.forecast())
+      wall_estimate_lines(game.planned_town(), site, crowd_day(game), game.forecast())
     }
     :estimate(some(:client(client))) => {
       contract = game.book.contract_for(client) else fail Refusal.no_contract(client)
-      prospect_lines(prospect_for(game, contract))
+      client_estimate_lines(client_estimate_for(game, contract))
     }
     :contracts => agenda(game)
     :rules => rules_lines()

@@ -1,4 +1,5 @@
-// What the forecast's rain will do to each sheet on a wall, if nobody pastes or tears there.
+// The reply to `estimate WALL`: what the forecast's rain will do to each sheet on the wall, if
+// nobody pastes or tears there after the player's crew tonight.
 import ./foresight { foreseen }
 import ./picture {
   char_at, right_column, shows_site, shows_wall, site_stays_shown, side_by_side, site_picture,
@@ -69,7 +70,7 @@ fn sheet_line(sheet: Sheet, states: [State]) -> Text {
 }
 
 // `forecast` begins with the night before the morning of `day`.
-pub fn outlook_lines(town: Town, site: Site, day: Day, forecast: [Weather]) -> List<Text> {
+pub fn wall_estimate_lines(town: Town, site: Site, day: Day, forecast: [Weather]) -> List<Text> {
   require not forecast.is_empty()
   claim shows_site(result, 0, 0, town, site, day)
   claim any dawn: Wall {

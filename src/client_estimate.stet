@@ -1,4 +1,5 @@
-// How one promise would end, if nobody pastes or tears after the player's crew tonight.
+// The reply to `estimate CLIENT`: how one promise would end, if nobody pastes or tears after the
+// player's crew tonight.
 import ./accounts { earnings }
 import ./contracts { Contract }
 import ./estimate { estimate_for }
@@ -13,7 +14,7 @@ import ./weather { Weather, after_rain }
 // `gains` has the readers of each morning from `first_day` to the contract's last. If rain
 // that isn't forecast yet could change them, `unsure_from` is the first morning beyond the
 // forecast.
-pub data Prospect { contract: Contract, first_day: Day, gains: List<Size>, unsure_from: Day? }
+pub data ClientEstimate { contract: Contract, first_day: Day, gains: List<Size>, unsure_from: Day? }
 
 fn readers_on(wall: Wall, site: Site, day: Day, contract: Contract) -> Size {
   takings(wall, site, day, contract.client, contract.rate)?.most_readers else 0
@@ -38,7 +39,7 @@ fn could_rain_matter(wall: Wall, site: Site, first_day: Day, contract: Contract)
   false
 }
 
-pub fn prospect_for(game: Game, contract: Contract) -> Prospect {
+pub fn client_estimate_for(game: Game, contract: Contract) -> ClientEstimate {
   require game.day < contract.last_day
   claim result.contract == contract and result.first_day == game.day + 1
   claim result.gains.size == contract.last_day - game.day
@@ -61,7 +62,7 @@ pub fn prospect_for(game: Game, contract: Contract) -> Prospect {
     and Site.all.any(
       site => could_rain_matter(towns[forecast.size].wall(site), site, beyond, contract)
     )
-  Prospect { contract, first_day, gains, unsure_from: if is_unsure { beyond } else { none } }
+  ClientEstimate { contract, first_day, gains, unsure_from: if is_unsure { beyond } else { none } }
 }
 
 fn verdict_line(contract: Contract) -> Text {
@@ -71,14 +72,14 @@ fn verdict_line(contract: Contract) -> Text {
   "That's {shortfall} short, and loses the {money(contract.stake)} stake."
 }
 
-pub fn prospect_lines(prospect: Prospect) -> List<Text> {
-  var contract = prospect.contract
+pub fn client_estimate_lines(estimate: ClientEstimate) -> List<Text> {
+  var contract = estimate.contract
   var lines: List<Text> = [
     "{contract.client.title}, if nobody pastes or tears after your crew tonight:",
   ]
-  for night, gain in prospect.gains {
-    day = prospect.first_day + night
-    if prospect.unsure_from == day {
+  for night, gain in estimate.gains {
+    day = estimate.first_day + night
+    if estimate.unsure_from == day {
       lines.push("The forecast ends there, and rain could change the rest. If it stays dry:")
     }
 
@@ -93,23 +94,22 @@ pub fn prospect_lines(prospect: Prospect) -> List<Text> {
 // Tomorrow's readers, and the total with them, are those of plain `estimate`.
 pub proof fn agrees_with_estimate(game: Game, at: Int) {
   require 0 <= at < game.book.signed.size, game.day < game.book.signed[at].last_day
-  claim if prospect_for(game, game.book.signed[at]) returns prospect {
-    if estimate_for(game) returns estimate {
-      prospect.gains[0] == estimate.account.earnings[at].readers()
-        and every running in estimate.running {
-          if running.client == prospect.contract.client {
-            running.readers == prospect.contract.readers + prospect.gains[0]
-          }
+  claim if client_estimate_for(game, game.book.signed[at]) returns estimate {
+    if estimate_for(game) returns plain {
+      estimate.gains[0] == plain.account.earnings[at].readers() and every running in plain.running {
+        if running.client == estimate.contract.client {
+          running.readers == estimate.contract.readers + estimate.gains[0]
         }
+      }
     }
   }
 }
 
-// The till, the rivals' dice and the weather beyond the forecast have no part in a prospect.
-pub proof fn keeps_the_secrets(game: Game, twin: Game, contract: Contract) {
+// The till, the rivals' dice and the weather beyond the forecast have no part in an estimate.
+pub proof fn gives_nothing_away(game: Game, twin: Game, contract: Contract) {
   require game.day < contract.last_day, game.day == twin.day, game.forecast() == twin.forecast()
   require game.town == twin.town, game.cart == twin.cart
-  claim if prospect_for(game, contract) returns prospect {
-    if prospect_for(twin, contract) returns twins { prospect == twins }
+  claim if client_estimate_for(game, contract) returns estimate {
+    if client_estimate_for(twin, contract) returns twins { estimate == twins }
   }
 }

@@ -153,7 +153,7 @@ test "a sheet that loses its grip and its hold in one night peels, and one with 
   town.wall(:park).paste(big(:jumbo, 0, 0, :bygone), 30)
   town.wall(:park).paste(big(:hobb, 0, 0, :pym), 2)
   town.wall(:park).paste(small(:flambeau, 1, 1, :snipe), grip)
-  expect outlook_lines(town, :park, 29, [:downpour, :dry])[11..] == [
+  expect wall_estimate_lines(town, :park, 29, [:downpour, :dry])[11..] == [
     "SHEETS             Size   Crew   Grip  Now      Day 29   Day 30",
     line,
     "  HOBB at A1       big    Pym       2  covered  peels    -",
@@ -162,6 +162,6 @@ test "a sheet that loses its grip and its hold in one night peels, and one with 
 }
 
 test "a bare wall lists no sheets" {
-  expect outlook_lines(Town(), :park, 30, [:drizzle])[11..]
+  expect wall_estimate_lines(Town(), :park, 30, [:drizzle])[11..]
     == ["SHEETS             Size   Crew   Grip  Now      Day 30"]
 }

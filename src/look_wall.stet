@@ -1,4 +1,4 @@
-// A close look at one wall: how thick it is, and what holds the player's posters up.
+// The reply to `look WALL`: how thick the wall is, and what holds the player's posters up.
 import ./picture {
   labeled_row, ruler, shows_site, side_by_side, site_picture, site_stays_shown, spot_name,
 }
@@ -41,7 +41,7 @@ fn sheet_line(wall: Wall, id: Int) -> Text {
   "  {what.pad_end(17)}{name}, over {layers}, grip {sheet.grip}, {hold_text(wall, id)}"
 }
 
-pub fn survey_lines(town: Town, site: Site, day: Day) -> List<Text> {
+pub fn look_wall_lines(town: Town, site: Site, day: Day) -> List<Text> {
   claim shows_site(result, 0, 0, town, site, day)
 
   wall = town.wall(site)

@@ -1,11 +1,11 @@
 import ./samples { big, small, wall_of }
 
-test "a survey shows the layers, and the state of each of the player's posters" {
+test "a look at a wall shows the layers, and the state of each of the player's posters" {
   var town = Town()
   town.wall(:market) =
     wall_of([big(:jumbo, 0, 0, :bygone), small(:hobb, 1, 1), small(:molar, 8, 1)])
   town.wall(:market).loosen([2, 1, 0])
-  lines = survey_lines(town, :market, 1)
+  lines = look_wall_lines(town, :market, 1)
   expect lines[3]
     == "B :╔═══ HO╔═══ MOLAR ═══╗░░░░░░░░░░░░░   B 12222222333333332221111░░░░░░░░░░░░░"
   expect lines[11..] == [
