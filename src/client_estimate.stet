@@ -6,7 +6,7 @@ import ./estimate { estimate_for }
 import ./foresight { foreseen }
 import ./game { Game }
 import ./reading { takings }
-import ./reports { money }
+import ./reports { gain_text, money }
 import ./town { Day, Site, Town }
 import ./wall { Wall }
 import ./weather { Weather, after_rain }
@@ -84,8 +84,7 @@ pub fn client_estimate_lines(estimate: ClientEstimate) -> List<Text> {
     }
 
     contract.readers += gain
-    total = "{contract.readers.with_commas()} of {contract.promised.with_commas()}"
-    lines.push("  Day {day}: +{gain.with_commas()} makes {total}.")
+    lines.push("  Day {day}: {gain_text(gain, contract)}")
   }
 
   lines + [verdict_line(contract)]

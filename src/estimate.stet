@@ -4,7 +4,7 @@ import ./clients { Client }
 import ./contracts { Contract }
 import ./game { Game, Night }
 import ./reading { Rate, Takings, covering_never_pays, takings }
-import ./reports { account_lines }
+import ./reports { account_lines, gain_text }
 import ./rivals
 import ./town { Day, Site, Town, polling_day }
 import ./weather { rain_ignores_later_sheets, town_after_rain }
@@ -54,14 +54,13 @@ fn daily_need(contract: Contract, day: Day) -> Int {
 fn promise_line(estimate: Estimate, contract: Contract) -> Text {
   earned = estimate.account.earnings.first_where(earned => earned.client == contract.client)
     else panic("every contract is in the account")
-  total = "{contract.readers.with_commas()} of {contract.promised.with_commas()}"
   rest: Text = if contract.is_kept() {
     "That keeps it."
   } else {
     "Then {daily_need(contract, estimate.day).with_commas()} a morning to day {contract.last_day}."
   }
 
-  "  {contract.client.title}: +{earned.readers().with_commas()} makes {total}. {rest}"
+  "  {contract.client.title}: {gain_text(earned.readers(), contract)} {rest}"
 }
 
 pub fn estimate_lines(estimate: Estimate) -> List<Text> {

@@ -1,6 +1,6 @@
 // The reply to `look WALL`: how thick the wall is, and what holds the player's posters up.
 import ./picture {
-  labeled_row, ruler, shows_site, side_by_side, site_picture, site_stays_shown, spot_name,
+  labeled_row, ruler, sheet_name, shows_site, side_by_side, site_picture, site_stays_shown,
 }
 import ./poster { Spot }
 import ./reading { is_name_legible }
@@ -33,9 +33,9 @@ fn hold_text(wall: Wall, id: Int) -> Text {
   "on paper of grip {grips.max() else panic("a sheet that's up has a hold")}"
 }
 
-fn sheet_line(wall: Wall, id: Int) -> Text {
+fn condition_line(wall: Wall, id: Int) -> Text {
   sheet = wall.sheets[id]
-  what = "{sheet.placement.poster.client.title} at {spot_name(sheet.placement.corner)}:"
+  what = "{sheet_name(sheet)}:"
   name = if is_name_legible(wall, id) { "name shows" } else { "name covered" }
   layers = wall.layers_under(id).with_noun("layer", "layers")
   "  {what.pad_end(17)}{name}, over {layers}, grip {sheet.grip}, {hold_text(wall, id)}"
@@ -49,7 +49,9 @@ pub fn look_wall_lines(town: Town, site: Site, day: Day) -> List<Text> {
   spec pictures = lines
   prove shows_site(pictures, 0, 0, town, site, day)
   for id, sheet in wall.sheets {
-    if sheet.is_up() and sheet.placement.poster.crew is :player { lines.push(sheet_line(wall, id)) }
+    if sheet.is_up() and sheet.placement.poster.crew is :player {
+      lines.push(condition_line(wall, id))
+    }
   }
 
   weekday = site.on_weekdays.with_commas()

@@ -1,7 +1,7 @@
 // Draws walls as text.
 import ./poster { Spot }
 import ./town { Day, Site, Town }
-import ./wall { Wall, wall_height, wall_width }
+import ./wall { Sheet, Wall, wall_height, wall_width }
 
 // One row of a wall, with a character for each spot.
 pub fn wall_row(wall: Wall, row: Int) -> List<Char> {
@@ -14,6 +14,11 @@ pub fn wall_row(wall: Wall, row: Int) -> List<Char> {
 fn row_letter(row: Int) -> Char { Char(u8(Int('A') + row)) }
 
 pub fn spot_name(spot: Spot) -> Text { "{row_letter(spot.row)}{spot.column + 1}" }
+
+// How a list refers to a sheet, as in "CROWNE at D17".
+pub fn sheet_name(sheet: Sheet) -> Text {
+  "{sheet.placement.poster.client.title} at {spot_name(sheet.placement.corner)}"
+}
 
 // Each number begins over its column.
 pub fn ruler() -> Text {

@@ -10,6 +10,16 @@ pub fn money(pence: Int) -> Text {
   "{sign}£{pence.abs() / 100}.{(pence.abs() % 100).zero_pad(2)}"
 }
 
+// How a promise stands, as in "1,110 of 4,600".
+fn progress_text(contract: Contract) -> Text {
+  "{contract.readers.with_commas()} of {contract.promised.with_commas()}"
+}
+
+// As in "+780 makes 1,110 of 4,600.", where the contract's readers already include the gain.
+pub fn gain_text(gain: Size, contract: Contract) -> Text {
+  "+{gain.with_commas()} makes {progress_text(contract)}."
+}
+
 const label_width = 12
 const cell_width = 9
 
@@ -86,10 +96,7 @@ pub fn book_lines(book: Book) -> List<Text> {
     lines.push(contract_row("CONTRACTS", "Per 100 readers", "Until", "Readers so far", "Stake"))
   }
 
-  for contract in book.signed {
-    progress = "{contract.readers.with_commas()} of {contract.promised.with_commas()}"
-    lines.push(contract_line(contract, progress))
-  }
+  for contract in book.signed { lines.push(contract_line(contract, progress_text(contract))) }
 
   if not book.offers.is_empty() {
     lines.push(contract_row("OFFERS", "Per 100 readers", "Until", "Readers to promise", "Stake"))

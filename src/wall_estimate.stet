@@ -2,8 +2,8 @@
 // nobody pastes or tears there after the player's crew tonight.
 import ./foresight { foreseen }
 import ./picture {
-  char_at, right_column, shows_site, shows_wall, site_stays_shown, side_by_side, site_picture,
-  spot_name, wall_picture,
+  char_at, right_column, sheet_name, shows_site, shows_wall, site_stays_shown, side_by_side,
+  site_picture, wall_picture,
 }
 import ./reading { is_name_legible, is_uncovered }
 import ./town { Day, Site, Town }
@@ -62,11 +62,10 @@ fn sheet_row(what: Str, size: Str, crew: Str, grip: Str, states: [Text]) -> Text
   "{what.pad_end(19)}{size.pad_end(7)}{crew.pad_end(7)}{grip.pad_start(4)}  {cells}".trim_end()
 }
 
-fn sheet_line(sheet: Sheet, states: [State]) -> Text {
+fn states_line(sheet: Sheet, states: [State]) -> Text {
   poster = sheet.placement.poster
-  what = "  {poster.client.title} at {spot_name(sheet.placement.corner)}"
   labels = states.map(state => "{state.label}")
-  sheet_row(what, poster.format.name, poster.crew.label, "{sheet.grip}", labels)
+  sheet_row("  {sheet_name(sheet)}", poster.format.name, poster.crew.label, "{sheet.grip}", labels)
 }
 
 // `forecast` begins with the night before the morning of `day`.
@@ -97,7 +96,7 @@ pub fn wall_estimate_lines(town: Town, site: Site, day: Day, forecast: [Weather]
   lines.push(sheet_row("SHEETS", "Size", "Crew", "Grip", times))
   for id, sheet in reverse walls[0].sheets {
     if sheet.is_up() {
-      lines.push(sheet_line(sheet, states_of(walls, forecast, id)))
+      lines.push(states_line(sheet, states_of(walls, forecast, id)))
     }
   }
 
