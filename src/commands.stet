@@ -46,7 +46,7 @@ pub type Mistake =
   | unknown_subject
   | bad_spot
 
-// Any word can be cut short, since no two of a kind begin with the same letter.
+// Any word but `quit` can be cut short, since no two of a kind begin with the same letter.
 fn parse_client(word: Str) -> Client {
   paying_clients.first_where(client => client.name.starts_with(word))
     else fail Mistake.unknown_client

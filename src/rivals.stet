@@ -86,7 +86,11 @@ fn pym_pastes(edit rng: random.Rng, edit town: Town, site: Site) {
   choices = placements_of(roll_poster(edit rng, :pym))
   harms = choices.map(choice => names.count(name => choice.overlaps(name)))
   least = harms.min() else panic("every poster fits somewhere")
-  kindest = choices.filter(choice => names.count(name => choice.overlaps(name)) == least)
+  var kindest = List<Placement>()
+  for at, choice in choices {
+    if harms[at] == least { kindest.push(choice) }
+  }
+
   paste_one_of(edit rng, edit town, site, kindest)
 }
 

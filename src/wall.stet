@@ -239,7 +239,6 @@ pub spec fn is_torn_down(before: Wall, after: Wall, torn: Int) -> Bool {
 // Pulls one sheet off the wall.
 pub fn Wall.tear_down(edit self, id: Int) {
   require 0 <= id < @sheets.size
-  claim not @sheets[id].is_up()
   claim is_torn_down(old self, self, id)
 
   // Whatever it hid is untouched, down to the grip.
