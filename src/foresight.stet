@@ -87,6 +87,10 @@ pub proof fn would_last_comes_true(
   }
 
   new = wall.sheets.size
+  if after_rain(pasted, weather) returns rained {
+    rain_ignores_later_sheets(pasted, rained, pasted, pasted_dawn, weather, new + 1)
+  }
+
   rain_ignores_later_sheets(wall, dawn, pasted, pasted_dawn, weather, new)
   prove pasted.layers_under(new) == wall.thickness(choice)
 

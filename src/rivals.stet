@@ -88,6 +88,8 @@ fn pym_pastes(edit rng: random.Rng, edit town: Town, site: Site) {
   least = harms.min() else panic("every poster fits somewhere")
   var kindest = List<Placement>()
   for at, choice in choices {
+    invariant every kind in kindest { kind.poster.crew is :pym }
+
     if harms[at] == least { kindest.push(choice) }
   }
 

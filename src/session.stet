@@ -46,6 +46,10 @@ pub fn answer(edit game: Game, line: Str) -> Reply {
 
 fn obey(edit game: Game, command: Command) -> Reply {
   claim if fails { game == old game }
+  claim if fails {
+    command is :accept(_) | :post(_) | :tear(_, _) | :estimate(some(:client(_)))
+  }
+
   claim if succeeds { is_carried_out(command, old game, game) }
   claim if succeeds { shows_its_walls(result.lines, command, old game, game) }
 

@@ -78,6 +78,10 @@ pub fn wall_estimate_lines(town: Town, site: Site, day: Day, forecast: [Weather]
   }
 
   walls = foreseen(town.wall(site), forecast, forecast.size)
+
+  // Every column of states comes from a night's rain on the wall of the column before.
+  prove every night, weather in forecast { is_rained_on(walls[night], walls[night + 1], weather) }
+
   var morning: List<Text> = ["  Morning of day {day}"]
   morning.append(wall_picture(walls[1]))
   var lines = side_by_side(site_picture(town, site, day), morning)
