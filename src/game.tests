@@ -1,9 +1,10 @@
 import ./cart
 import ./client_estimate { client_estimate_for }
+import ./drawn { Order, PostOrTear, sign_and_play }
 import ./picture { spot_name, wall_row }
 import ./poster { Crew, Format }
 import ./reading { is_name_legible, read_sheet }
-import ./samples { AnyPlacement, big, harm_done, pasted_by, reply_to, small }
+import ./samples { big, harm_done, pasted_by, reply_to, small }
 import ./screens { cart_line }
 import ./wall { Wall, placements_of }
 import ./weather { rain_on }
@@ -97,25 +98,6 @@ test "a morning pays the rate that was signed, however high" {
   expect earned.readers() == 240 and earned.pay() == 240 * 81 / 100
 }
 
-data Order { pick: u8, site: Site, place: AnyPlacement, paste: Paste, is_tear: Bool }
-
-fn Game.try_order(edit self, order: Order) {
-  if @book.offers.first() is some(offer) {
-    _ = @accept(offer.client) catch _ {}
-  }
-
-  clients = @clients()
-  if clients.is_empty() { return }
-
-  client = clients[Int(order.pick) % clients.size]
-  placement = AnyPlacement { ..order.place, client, crew: :player }.placement()
-  (if order.is_tear {
-    @tear(order.site, placement.corner)
-  } else {
-    @post(order.site, placement, order.paste)
-  }) catch _ {}  // The cart may be full.
-}
-
 // Looks for the name in the picture, as the player would.
 fn shows_name(game: Game, site: Site, client: Client) -> Bool {
   List.filled_by(9, row => wall_row(game.town.wall(site), row)).any(row => {
@@ -125,12 +107,12 @@ fn shows_name(game: Game, site: Site, client: Client) -> Bool {
 
 test "whatever the orders, a morning only pays for names that show" (
   seed: Int,
-  nights: [[Order; 4]; 6],
+  nights: [[PostOrTear; 4]; 6],
 ) {
   var game = Game(seed)
   for orders in nights {
     if game.ending() is not none { break }
-    for order in orders { game.try_order(order) }
+    for order in orders { sign_and_play(edit game, order) }
     for earned in game.pass_night().account.earnings {
       expect earned.walls.all(wall => wall.pay == 0 or shows_name(game, wall.site, earned.client))
     }
@@ -154,13 +136,15 @@ fn readers_by_poster(game: Game, site: Site, client: Client) -> List<Int> {
 test "whatever the orders, a stake is settled on each wall's most-read poster of each morning" (
   seed: Int,
   sites: [Site; 2],
-  nights: [[Order; 4]; 6],
+  nights: [[PostOrTear; 4]; 6],
 ) {
   var game = Game(seed), counts = Map<Client, Int>()
   game.till = 100_000
   for orders in nights {
     // Keeping to two walls crowds a client's posters together.
-    for at, order in orders { game.try_order(Order { ..order, site: sites[at % 2] }) }
+    for at, order in orders {
+      sign_and_play(edit game, Order { ..order, site: sites[at % 2] })
+    }
 
     account = game.pass_night().account
     for contract in game.book.signed + account.closed {
@@ -197,12 +181,12 @@ fn name_changes(dusk: Wall, dawn: Wall, clients: [Client]) -> List<(Client, Text
 test "the news tells of each paying name that went or came back after my crew left" (
   seed: Int,
   site: Site,
-  nights: [[Order; 3]; 8],
+  nights: [[PostOrTear; 3]; 8],
 ) {
   var game = Game(seed)
   game.till = 100_000
   for orders in nights {
-    for order in orders { game.try_order(Order { ..order, site }) }
+    for order in orders { sign_and_play(edit game, Order { ..order, site }) }
     (dusk, clients) = (game.planned_town(), game.clients())
     news = game.pass_night().news
     told = news.changes.filter(entry => entry.0 == site).flat_map(entry => entry.1)
@@ -266,12 +250,12 @@ test "the night's own weather falls on every wall, and on a poster that has just
 
 test "on every night of the month, each rival crew pastes its share and no more" (
   seed: Int,
-  nights: [Order; 29],
+  nights: [PostOrTear; 29],
 ) {
   var game = Game(seed)
   game.till = 100_000
   for order in nights {
-    game.try_order(order)
+    sign_and_play(edit game, order)
     before = game.town
     revenges = game.pass_night().news.revenges
     grubbs_share = if game.day <= 14 { 2 } else { 3 }
@@ -324,12 +308,12 @@ test "an estimate or a warning gives away neither the rivals' dice nor the later
   seed: Int,
   other_seed: Int,
   site: Site,
-  nights: [[Order; 3]; 8],
+  nights: [[PostOrTear; 3]; 8],
 ) {
   var game = Game(seed)
   game.till = 100_000
   for orders in nights {
-    for order in orders { game.try_order(Order { ..order, site }) }
+    for order in orders { sign_and_play(edit game, Order { ..order, site }) }
 
     // The twin differs in all that the player can't know yet.
     var twin = copy game
@@ -359,12 +343,12 @@ test "an estimate or a warning gives away neither the rivals' dice nor the later
 test "unless it says otherwise, a client's estimate is true of the weather that really comes" (
   seed: Int,
   site: Site,
-  nights: [[Order; 3]; 8],
+  nights: [[PostOrTear; 3]; 8],
 ) {
   var game = Game(seed)
   game.till = 100_000
   for orders in nights {
-    for order in orders { game.try_order(Order { ..order, site }) }
+    for order in orders { sign_and_play(edit game, Order { ..order, site }) }
     for contract in game.book.signed {
       estimate = client_estimate_for(game, contract)
       var town = game.planned_town()
@@ -386,13 +370,13 @@ test "unless it says otherwise, a client's estimate is true of the weather that 
 test "the foreman's poster only falls if it would have at every spot that does no more harm" (
   seed: Int,
   site: Site,
-  nights: [([Order; 2], Format, Paste); 8],
+  nights: [([PostOrTear; 2], Format, Paste); 8],
 ) {
   set_time_limit(120s)
   var game = Game(seed)
   game.till = 100_000
   for (orders, format, paste) in nights {
-    for order in orders { game.try_order(Order { ..order, site }) }
+    for order in orders { sign_and_play(edit game, Order { ..order, site }) }
     (wall, clients) = (game.planned_town().wall(site), game.clients())
     reply = reply_to(edit game, ["post {clients[0].name} {site.name} {format.name} {paste.name}"])
     weather = game.pass_night().news.weather
@@ -432,13 +416,16 @@ fn losses_between(untorn: Wall, torn: Wall, book: Book) -> List<Text> {
 test "whichever sheet is torn, the reply names just the posters that the real morning then lacks" (
   seed: Int,
   site: Site,
-  nights: [[Order; 3]; 8],
+  nights: [[PostOrTear; 3]; 8],
 ) {
   set_time_limit(120s)
   var game = Game(seed)
   game.till = 100_000
   for orders in nights {
-    for order in orders { game.try_order(Order { ..order, site, is_tear: false }) }
+    for order in orders {
+      sign_and_play(edit game, Order { ..order, site, kind: :post })
+    }
+
     (wall, untorn) = (game.planned_town().wall(site), game.tonight().dawn.wall(site))
     for id, sheet in wall.sheets {
       spot = sheet.placement.spots().first_where(spot => wall.top_at(spot) == id) else continue

@@ -1,11 +1,10 @@
 // Whole months, played by typing at the game and checked against what it prints.
 import ./accounts { earnings }
-import ./cart { Paste }
+import ./drawn { Order, play, try_first_offer }
 import ./estimate { estimate_for }
 import ./game { Game }
-import ./picture { spot_name }
 import ./referee { Referee, check_wall_estimate, check_client_estimate }
-import ./samples { AnyPlacement, pasted_by }
+import ./samples { pasted_by }
 import ./session { answer }
 import ./town { Site }
 import ./weather { Weather }
@@ -124,21 +123,6 @@ test "every forecast that's printed comes true in the news" {
   for day, forecast in forecasts { expect forecast == nights[day..].first_items(3) }
 }
 
-type Order = post(u8, Site, AnyPlacement, Paste) | tear(Site, AnyPlacement) | undo
-
-fn typed(order: Order, game: Game) -> Text {
-  match order {
-    :post(pick, site, place, paste) => {
-      signed = game.book.signed
-      client = if signed.is_empty() { place.client } else { signed[Int(pick) % signed.size].client }
-      spot = spot_name(place.placement().corner)
-      "post {client.name} {site.name} {spot} {place.format.name} {paste.name}"
-    }
-    :tear(site, place) => "tear {site.name} {spot_name(place.placement().corner)}"
-    :undo => "undo"
-  }
-}
-
 test "whatever is typed, each morning is as the printed rules say" (
   seed: Int,
   nights: [[Order; 6]; 8],
@@ -147,8 +131,8 @@ test "whatever is typed, each morning is as the printed rules say" (
   var game = Game(seed), referee = Referee()
   for orders in nights {
     if game.ending() is not none { break }
-    _ = answer(edit game, "accept {game.book.offers[0].client.name}")
-    for order in orders { _ = answer(edit game, typed(order, game)) }
+    try_first_offer(edit game)
+    for order in orders { _ = play(edit game, order) }
     _ = refereed_night(edit game, edit referee)
   }
 }
@@ -173,15 +157,6 @@ fn ask_about(edit game: Game, site: Site) -> List<Prediction> {
   predictions
 }
 
-// Keeps an order to one wall, so that the paper piles up there.
-fn Order.at(self, site: Site) -> Order {
-  match self {
-    :post(pick, _, place, paste) => :post(pick, site, place, paste)
-    :tear(_, place) => :tear(site, place)
-    :undo => :undo
-  }
-}
-
 test "whoever pastes afterward, each sheet falls on the night that the estimate or warning said" (
   seed: Int,
   site: Site,
@@ -190,12 +165,14 @@ test "whoever pastes afterward, each sheet falls on the night that the estimate 
   var game = Game(seed), predictions = List<Prediction>()
   for orders in nights {
     if game.ending() is not none { break }
-    _ = answer(edit game, "accept {game.book.offers[0].client.name}")
+    try_first_offer(edit game)
     for order in orders {
       loaded = game.cart.jobs.size
-      reply = answer(edit game, typed(order.at(site), game)).lines
+
+      // Keeping to one wall piles the paper up there.
+      reply = play(edit game, Order { ..order, site })
       is_up = reply.last() != "That won't last the night."
-      if order is :post(_, _, _, _) and game.cart.jobs.size > loaded {
+      if order.kind is :post and game.cart.jobs.size > loaded {
         id = game.planned_town().wall(site).sheets.size - 1
         predictions.push(Prediction { site, id, day: game.day + 1, is_up })
       } else {
