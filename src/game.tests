@@ -1,13 +1,21 @@
 import ./cart
 import ./client_estimate { client_estimate_for }
 import ./drawn { Order, PostOrTear, sign_and_play }
-import ./picture { spot_name, wall_row }
+import ./picture { spot_name }
 import ./poster { Crew, Format }
 import ./reading { is_name_legible, read_sheet }
-import ./samples { big, harm_done, pasted_by, reply_to, small }
+import ./samples { big, harm_done, pasted_by, reply_to, shows_name, small }
 import ./screens { cart_line }
 import ./wall { Wall, placements_of }
 import ./weather { rain_on }
+
+// A game that can afford every order and can't go bankrupt, for the tests that need it to last
+// however badly it's played. It's here because only this module may set the till.
+pub fn rich_game(seed: Int) -> Game {
+  var game = Game(seed)
+  game.till = 100_000
+  game
+}
 
 fn game_with_a_client(seed: Int) -> (Game, Contract) {
   var game = Game(seed)
@@ -48,8 +56,7 @@ test "a post has to be paid for from the till, at the day's prices" {
 test "there are three new offers on day 1, then two a day, and none on the last two days" (
   seed: Int,
 ) {
-  var game = Game(seed), seen = Set<List<Client>>()
-  game.till = 100_000
+  var game = rich_game(seed), seen = Set<List<Client>>()
   expect game.book.offers.size == 3
   for day in 2..=30 {
     _ = game.pass_night()
@@ -68,9 +75,8 @@ test "an idle business pays wages until it's bankrupt" {
 }
 
 test "a contract pays through its last morning, and its posters earn nothing after" {
-  (start, contract) = game_with_a_client(1)
-  var game = copy start
-  game.till = 100_000
+  var game = rich_game(1)
+  contract = game.accept(game.book.offers[0].client)
   while game.day < contract.last_day {
     game.post(:station, small(contract.client, 0, 0), :thick)
     account = game.pass_night().account
@@ -98,13 +104,6 @@ test "a morning pays the rate that was signed, however high" {
   expect earned.readers() == 240 and earned.pay() == 240 * 81 / 100
 }
 
-// Looks for the name in the picture, as the player would.
-fn shows_name(game: Game, site: Site, client: Client) -> Bool {
-  List.filled_by(9, row => wall_row(game.town.wall(site), row)).any(row => {
-    row.map(ink => "{ink}").join("").replace(" ", "").contains(client.title)
-  })
-}
-
 test "whatever the orders, a morning only pays for names that show" (
   seed: Int,
   nights: [[PostOrTear; 4]; 6],
@@ -114,7 +113,9 @@ test "whatever the orders, a morning only pays for names that show" (
     if game.ending() is not none { break }
     for order in orders { sign_and_play(edit game, order) }
     for earned in game.pass_night().account.earnings {
-      expect earned.walls.all(wall => wall.pay == 0 or shows_name(game, wall.site, earned.client))
+      expect earned.walls.all(
+        wall => wall.pay == 0 or shows_name(game.town.wall(wall.site), earned.client)
+      )
     }
   }
 }
@@ -138,8 +139,7 @@ test "whatever the orders, a stake is settled on each wall's most-read poster of
   sites: [Site; 2],
   nights: [[PostOrTear; 4]; 6],
 ) {
-  var game = Game(seed), counts = Map<Client, Int>()
-  game.till = 100_000
+  var game = rich_game(seed), counts = Map<Client, Int>()
   for orders in nights {
     // Keeping to two walls crowds a client's posters together.
     for at, order in orders {
@@ -183,8 +183,7 @@ test "the news tells of each paying name that went or came back after my crew le
   site: Site,
   nights: [[PostOrTear; 3]; 8],
 ) {
-  var game = Game(seed)
-  game.till = 100_000
+  var game = rich_game(seed)
   for orders in nights {
     for order in orders { sign_and_play(edit game, Order { ..order, site }) }
     (dusk, clients) = (game.planned_town(), game.clients())
@@ -252,8 +251,7 @@ test "on every night of the month, each rival crew pastes its share and no more"
   seed: Int,
   nights: [PostOrTear; 29],
 ) {
-  var game = Game(seed)
-  game.till = 100_000
+  var game = rich_game(seed)
   for order in nights {
     sign_and_play(edit game, order)
     before = game.town
@@ -293,15 +291,14 @@ test "the election counts the morning's walls, and the thanks are what the winne
 }
 
 test "the month ends on day 30, when the winner pays again" {
-  var game = Game(1)
-  game.till = 100_000
+  var game = rich_game(1)
   for standing in game.election.ranking() { game.election.note_pay(standing.candidate, 700) }
   for _ in 1..29 {
     expect game.pass_night().account.gratuity == 0 and game.ending() is none
   }
 
   expect game.pass_night().account.gratuity == 700
-  expect game.ending() == :polling_day and game.till == 100_000 - 29 * 300 + 700
+  expect game.ending() == :polling_day and game.till == rich_game(1).till - 29 * 300 + 700
 }
 
 test "an estimate or a warning gives away neither the rivals' dice nor the later weather" (
@@ -310,8 +307,7 @@ test "an estimate or a warning gives away neither the rivals' dice nor the later
   site: Site,
   nights: [[PostOrTear; 3]; 8],
 ) {
-  var game = Game(seed)
-  game.till = 100_000
+  var game = rich_game(seed)
   for orders in nights {
     for order in orders { sign_and_play(edit game, Order { ..order, site }) }
 
@@ -345,8 +341,7 @@ test "unless it says otherwise, a client's estimate is true of the weather that 
   site: Site,
   nights: [[PostOrTear; 3]; 8],
 ) {
-  var game = Game(seed)
-  game.till = 100_000
+  var game = rich_game(seed)
   for orders in nights {
     for order in orders { sign_and_play(edit game, Order { ..order, site }) }
     for contract in game.book.signed {
@@ -373,8 +368,7 @@ test "the foreman's poster only falls if it would have at every spot that does n
   nights: [([PostOrTear; 2], Format, Paste); 8],
 ) {
   set_time_limit(120s)
-  var game = Game(seed)
-  game.till = 100_000
+  var game = rich_game(seed)
   for (orders, format, paste) in nights {
     for order in orders { sign_and_play(edit game, Order { ..order, site }) }
     (wall, clients) = (game.planned_town().wall(site), game.clients())
@@ -419,8 +413,7 @@ test "whichever sheet is torn, the reply names just the posters that the real mo
   nights: [[PostOrTear; 3]; 8],
 ) {
   set_time_limit(120s)
-  var game = Game(seed)
-  game.till = 100_000
+  var game = rich_game(seed)
   for orders in nights {
     for order in orders {
       sign_and_play(edit game, Order { ..order, site, kind: :post })

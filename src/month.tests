@@ -4,7 +4,6 @@ import ./drawn { Order, play, try_first_offer }
 import ./estimate { estimate_for }
 import ./game { Game }
 import ./referee { Referee, check_wall_estimate, check_client_estimate }
-import ./samples { pasted_by }
 import ./session { answer }
 import ./town { Site }
 import ./weather { Weather }
@@ -211,27 +210,4 @@ test "no wall pays more than its estimate, and one that the rivals left alone pa
       }
     }
   }
-}
-
-test "Grubb takes on one hand for day 15, and no other for polling day" {
-  orders = [
-    "accept crowne",
-    "accept yankle",
-    "accept molar",
-    "post crowne station",
-    "post yankle station",
-    "post molar station",
-    "post crowne docks",
-    "post yankle market",
-    "post molar chapel",
-    "go",
-  ]
-  var game = Game(12), new_sheets = Map<Int, Int>()
-  for morning in 2..=30 {
-    before = pasted_by(game.town, :grubb)
-    for order in orders { _ = answer(edit game, order) }
-    new_sheets[morning] = pasted_by(game.town, :grubb) - before
-  }
-
-  expect [14, 15, 29, 30].map(morning => new_sheets.get(morning) else 0) == [2, 3, 3, 3]
 }

@@ -1,5 +1,4 @@
-import ./picture { wall_row }
-import ./samples { AnyPlacement, big, small, wall_of }
+import ./samples { AnyPlacement, big, shows_name, small, wall_of }
 
 // On a Monday, 900 people pass the station. At 100 pence a hundred, each reader is worth a penny.
 fn pay_for(wall: Wall, client: Client = :quill) -> Int? {
@@ -44,10 +43,7 @@ test "a crowd pays once for a client, and only for the player's own posters" {
 
 test "a name that's paid for can be found in the wall's picture" (choices: List<AnyPlacement>) {
   wall = wall_of(choices.map(choice => choice.placement()))
-  rows = List.filled_by(9, row => wall_row(wall, row).map(ink => "{ink}").join("").replace(" ", ""))
   for client in Client.all {
-    if pay_for(wall, client) is some(pay) and pay > 0 {
-      expect rows.any(row => row.contains(client.title))
-    }
+    if pay_for(wall, client) is some(pay) and pay > 0 { expect shows_name(wall, client) }
   }
 }

@@ -1,5 +1,6 @@
+import ./game { rich_game }
 import ./reading { is_name_legible }
-import ./samples { AnyPlacement, crowded_wall, small, spoiled_by, wall_of }
+import ./samples { AnyPlacement, crowded_wall, pasted_by, reply_to, small, spoiled_by, wall_of }
 
 test "Grubb never touches the top three rows" (seed: Int, day: Day) {
   var rng = random.new(seed), town = Town()
@@ -7,6 +8,17 @@ test "Grubb never touches the top three rows" (seed: Int, day: Day) {
   placements = Site.all.flat_map(site => town.wall(site).sheets.map(sheet => sheet.placement))
   expect placements.size == if day <= 14 { 5 } else { 6 }
   expect placements.all(placed => placed.poster.crew is not :grubb or placed.corner.row >= 3)
+}
+
+test "Grubb takes on one hand for day 15, and no other for polling day" {
+  var game = rich_game(12), new_sheets = Map<Int, Int>()
+  for morning in 2..=30 {
+    before = pasted_by(game.town, :grubb)
+    _ = reply_to(edit game, ["go"])
+    new_sheets[morning] = pasted_by(game.town, :grubb) - before
+  }
+
+  expect [14, 15, 29, 30].map(morning => new_sheets.get(morning) else 0) == [2, 3, 3, 3]
 }
 
 test "Miss Pym spares a name when there's room elsewhere" (seed: Int) {

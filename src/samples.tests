@@ -1,6 +1,7 @@
 // Shorthand for the tests' walls and games.
 import ./clients { Client }
 import ./game { Game }
+import ./picture { wall_row }
 import ./poster { Crew, Format, Poster, Spot, Strip }
 import ./reading { read_sheet }
 import ./session { answer }
@@ -19,6 +20,13 @@ pub fn wall_of(placements: [Placement]) -> Wall {
   var wall = Wall()
   for placement in placements { wall.paste(placement, 6) }
   wall
+}
+
+// Looks for the name in the wall's picture, as the player would.
+pub fn shows_name(wall: Wall, client: Client) -> Bool {
+  List.filled_by(9, row => wall_row(wall, row)).any(row => {
+    row.map(ink => "{ink}").join("").replace(" ", "").contains(client.title)
+  })
 }
 
 // How many of the strips would lose a spot to a new poster.
