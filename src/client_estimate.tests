@@ -1,4 +1,4 @@
-import ./samples { last_night, reply_to, small }
+import ./samples { game_after, last_night, reply_to, small }
 
 test "a second copy on a wall adds no readers, and a poster on another wall does" {
   var game = Game(7)
@@ -40,8 +40,7 @@ test "a second copy on a wall adds no readers, and a poster on another wall does
 }
 
 test "a promise that's just reached wins the stake" {
-  var game = Game(9)
-  _ = reply_to(edit game, ["accept flambeau", "post flambeau tavern d1 big"])
+  var game = game_after(9, ["accept flambeau", "post flambeau tavern d1 big"])
   expect reply_to(edit game, ["estimate flambeau"]) == """
     FLAMBEAU, if nobody pastes or tears after your crew tonight:
       Day 2: +500 makes 500 of 1,500.
@@ -52,8 +51,7 @@ test "a promise that's just reached wins the stake" {
 }
 
 test "a name that the rain uncovers is read from that morning on" {
-  var game = Game(29)
-  _ = reply_to(edit game, [
+  var game = game_after(29, [
     "accept barnaby",
     "accept quill",
     "post barnaby tavern d1 thick",
@@ -70,8 +68,7 @@ test "a name that the rain uncovers is read from that morning on" {
 }
 
 test "each morning has its own crowds, up to the contract's last and no further" {
-  var game = Game(3)
-  _ = reply_to(edit game, [
+  var game = game_after(3, [
     "accept quill",
     "post quill market a1",
     "post quill docks a1",
@@ -98,8 +95,7 @@ test "each morning has its own crowds, up to the contract's last and no further"
 }
 
 test "a poster that falls is read no more, and a tear on the cart is allowed for" {
-  var game = Game(4)
-  _ = reply_to(edit game, [
+  var game = game_after(4, [
     "accept zamboni",
     "accept barnaby",
     "post zamboni tavern d1 big",
@@ -189,8 +185,7 @@ test "the last night's estimate for a client is polling day's" {
 }
 
 test "the mornings beyond the forecast are marked if rain could change them" {
-  var game = Game(1)
-  _ = reply_to(edit game, ["accept crowne", "post crowne station e1 big", "post crowne docks e12"])
+  var game = game_after(1, ["accept crowne", "post crowne station e1 big", "post crowne docks e12"])
   expect reply_to(edit game, ["e crowne"]) == """
     CROWNE, if nobody pastes or tears after your crew tonight:
       Day 2: +1,110 makes 1,110 of 4,600.

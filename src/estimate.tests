@@ -1,9 +1,8 @@
 import ./accounts { Earnings }
-import ./samples { last_night, reply_to }
+import ./samples { game_after, last_night, market_pile, reply_to, second_day, station_pair }
 
 test "an estimate is tomorrow's account, and then each promise in the order signed" {
-  var game = Game(2)
-  _ = reply_to(edit game, [
+  var game = game_after(2, [
     "accept molar",
     "accept yankle",
     "post molar station d1 big",
@@ -27,14 +26,7 @@ test "an estimate is tomorrow's account, and then each promise in the order sign
 }
 
 test "an estimate pays for what the rain uncovers, and not for what it brings down" {
-  var game = Game(4)
-  _ = reply_to(edit game, [
-    "accept quill",
-    "accept barnaby",
-    "post quill market d7",
-    "post barnaby market c5 big",
-    "post quill market d7 thick",
-  ])
+  var game = market_pile()
   expect reply_to(edit game, ["estimate"]) == """
     Day 2, if no other crew comes out:
     ESTIMATE       Station   Market    Docks   Tavern     Park   Chapel
@@ -51,13 +43,7 @@ test "an estimate pays for what the rain uncovers, and not for what it brings do
 }
 
 test "an estimate follows a tear that's on the cart" {
-  var game = Game(4)
-  _ = reply_to(edit game, [
-    "accept quill",
-    "accept barnaby",
-    "post quill station d1 big",
-    "post barnaby station g3",
-  ])
+  var game = station_pair()
   expect reply_to(edit game, ["estimate"]) == """
     Day 2, if no other crew comes out:
     ESTIMATE       Station   Market    Docks   Tavern     Park   Chapel
@@ -88,20 +74,8 @@ test "an estimate follows a tear that's on the cart" {
 }
 
 test "an estimate settles a stake that falls due, which one more poster can save" {
-  var game = Game(8)
-  _ = reply_to(edit game, [
-    "accept barnaby",
-    "accept astor",
-    "post barnaby tavern d1 big",
-    "post astor market",
-    "post astor docks",
-    "post barnaby station",
-    "go",
-    "post barnaby tavern",
-    "post barnaby park",
-    "post astor market",
-    "go",
-  ])
+  var game = second_day()
+  _ = reply_to(edit game, ["post astor market", "go"])
   expect reply_to(edit game, ["estimate"]) == """
     Day 4, if no other crew comes out:
     ESTIMATE       Station   Market    Docks   Tavern     Park   Chapel
@@ -130,8 +104,7 @@ test "an estimate settles a stake that falls due, which one more poster can save
 }
 
 test "an estimate says when a promise will be kept early" {
-  var game = Game(7)
-  _ = reply_to(edit game, [
+  var game = game_after(7, [
     "accept barnaby",
     "post barnaby tavern a1 big",
     "post barnaby station d1 big",

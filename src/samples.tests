@@ -96,6 +96,48 @@ pub fn reply_to(edit game: Game, lines: [Str]) -> Text {
   text
 }
 
+pub fn game_after(seed: Int, lines: [Str]) -> Game {
+  var game = Game(seed)
+  _ = reply_to(edit game, lines)
+  game
+}
+
+// Game 4 on day 1. Tonight's rain will peel the middle poster, and drag down the top one.
+pub fn market_pile() -> Game {
+  game_after(4, [
+    "accept quill",
+    "accept barnaby",
+    "post quill market d7",
+    "post barnaby market c5 big",
+    "post quill market d7 thick",
+  ])
+}
+
+// Game 4 on day 1. Barnaby's poster hides some of Quill's message.
+pub fn station_pair() -> Game {
+  game_after(4, [
+    "accept quill",
+    "accept barnaby",
+    "post quill station d1 big",
+    "post barnaby station g3",
+  ])
+}
+
+// Game 8 on day 2, when Grubb has covered Astor at the market and there's rain to come.
+pub fn second_day() -> Game {
+  game_after(8, [
+    "accept barnaby",
+    "accept astor",
+    "post barnaby tavern d1 big",
+    "post astor market",
+    "post astor docks",
+    "post barnaby station",
+    "go",
+    "post barnaby tavern",
+    "post barnaby park",
+  ])
+}
+
 // Game 3 on day 29, after a month of working for whichever candidate would have us.
 pub fn last_night() -> Game {
   var game = Game(3)

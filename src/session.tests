@@ -1,5 +1,5 @@
 import ./reports { money }
-import ./samples { reply_to }
+import ./samples { game_after, reply_to, second_day, station_pair }
 import ./screens { opening }
 import ./town { Site }
 
@@ -37,8 +37,7 @@ test "a post shows the wall and what's left on the cart, and undo puts it back" 
 }
 
 test "a post that would peel or be dragged down tonight is taken, with a warning" {
-  var game = Game(4)
-  _ = reply_to(edit game, ["accept quill", "accept barnaby"])
+  var game = game_after(4, ["accept quill", "accept barnaby"])
 
   // This one peels too, but not until the second night.
   expect reply_to(edit game, ["post quill market d7"]).ends_with("Spending £0.55 of £30.00.")
@@ -70,47 +69,51 @@ test "a tear says that it loses a poster that's stuck to the sheet, and stands a
 }
 
 // The lines after "Left:" in the reply to the last of some orders.
-fn warnings_after(seed: Int, orders: Str) -> List<Text> {
-  var game = Game(seed)
-  reply = reply_to(edit game, orders.split_text("; ").list())
+fn warnings_after(take game: Game, orders: [Str]) -> List<Text> {
+  reply = reply_to(edit game, orders)
   rest = reply.cut_text("\nLeft: ").1 else panic("the order was refused")
   rest.lines()[1..].map(line => "{line}")
 }
 
 test "a tear names the very poster that's torn, but not one that it uncovers" {
-  expect warnings_after(1, "accept crowne; post crowne market d17; tear market d17")
+  expect warnings_after(Game(1), ["accept crowne", "post crowne market d17", "tear market d17"])
     == ["That loses your CROWNE poster at D17."]
-
-  station = "accept quill; accept barnaby; post quill station d1 big; post barnaby station g3"
-  expect warnings_after(4, "{station}; tear station g3")
+  expect warnings_after(station_pair(), ["tear station g3"])
     == ["That loses your BARNABY poster at G3."]
 
-  tavern = "accept zamboni; accept barnaby; post zamboni tavern d1 big"
-  expect warnings_after(4, "{tavern}; post barnaby tavern e2 thick; tear tavern e2")
+  tavern = game_after(4, ["accept zamboni", "accept barnaby", "post zamboni tavern d1 big"])
+  expect warnings_after(tavern, ["post barnaby tavern e2 thick", "tear tavern e2"])
     == ["That loses your BARNABY poster at E2."]
 }
 
 test "a tear doesn't name a poster that keeps another hold" {
-  expect warnings_after(1, "accept crowne; post crowne market d10; tear market c15").is_empty()
+  posted = game_after(1, ["accept crowne", "post crowne market d10"])
+  expect warnings_after(posted, ["tear market c15"]).is_empty()
 }
 
 test "a tear names a poster whose last hold peels tonight, but not one that would fall anyway" {
-  quills = "post quill tavern f4; ".repeat(3)
-  pile = "accept zamboni; accept quill; {quills}post zamboni tavern d4 thick"
-  expect warnings_after(20, "{pile}; tear tavern a4") == ["That loses your ZAMBONI poster at D4."]
-  expect warnings_after(20, "{pile}; tear tavern h4").is_empty()
+  pile = game_after(20, [
+    "accept zamboni",
+    "accept quill",
+    "post quill tavern f4",
+    "post quill tavern f4",
+    "post quill tavern f4",
+    "post zamboni tavern d4 thick",
+  ])
+  expect warnings_after(pile, ["tear tavern a4"]) == ["That loses your ZAMBONI poster at D4."]
+  expect warnings_after(pile, ["tear tavern h4"]).is_empty()
 }
 
 test "a tear names the first pasted first, and no poster whose contract has ended" {
-  first_night = "accept zamboni; accept quill; post zamboni tavern a5 thick; go"
-  expect warnings_after(20, "{first_night}; post quill tavern b6; tear tavern a4")
+  morning = game_after(20, ["accept zamboni", "accept quill", "post zamboni tavern a5 thick", "go"])
+  expect warnings_after(morning, ["post quill tavern b6", "tear tavern a4"])
     == ["That loses your ZAMBONI poster at A5.", "That loses your QUILL poster at B6."]
-  expect warnings_after(20, "{first_night}; go; go; tear tavern a4").is_empty()
+  expect warnings_after(morning, ["go", "go", "tear tavern a4"]).is_empty()
 }
 
 test "a tear has a line for each copy at one spot, even the one that's wholly covered" {
-  twins = "accept crowne; post crowne market d17; post crowne market d17"
-  expect warnings_after(1, "{twins}; tear market c15")
+  twins = game_after(1, ["accept crowne", "post crowne market d17", "post crowne market d17"])
+  expect warnings_after(twins, ["tear market c15"])
     == ["That loses your CROWNE poster at D17.", "That loses your CROWNE poster at D17."]
 }
 
@@ -206,8 +209,7 @@ test "the foreman allows for posters that are still on the cart" {
 }
 
 test "the foreman spares my other clients' posters too" {
-  var game = Game(2)
-  _ = reply_to(edit game, ["accept molar", "accept yankle"])
+  var game = game_after(2, ["accept molar", "accept yankle"])
   site = each(Site.all).name
   shown = reply_to(edit game, [
     "post molar {site} d1 big",
@@ -218,8 +220,7 @@ test "the foreman spares my other clients' posters too" {
 }
 
 test "the foreman doesn't cover a word that shows to spare one that's already hidden" {
-  var game = Game(1)
-  _ = reply_to(edit game, ["accept crowne", "accept yankle", "accept molar"])
+  var game = game_after(1, ["accept crowne", "accept yankle", "accept molar"])
 
   // Molar's small poster hides Yankle's message, so a big one at C18 would spoil nothing more.
   shown = reply_to(edit game, [
@@ -235,8 +236,7 @@ test "the foreman doesn't cover a word that shows to spare one that's already hi
 }
 
 test "the foreman doesn't leave eye level to spare the message of a name that he covers" {
-  var game = Game(1)
-  _ = reply_to(edit game, ["accept crowne", "accept yankle"])
+  var game = game_after(1, ["accept crowne", "accept yankle"])
 
   // Wherever a big poster goes, it covers a name in the middle of the wall.
   shown = reply_to(edit game, ["post crowne station e11", "post yankle station big"])
@@ -253,34 +253,22 @@ test "the foreman leaves eye level for a spot that lasts the night" {
 }
 
 test "the foreman goes by tonight's weather on a later day too" {
-  var game = Game(8)
-  _ = reply_to(edit game, [
-    "accept barnaby",
-    "accept astor",
-    "post barnaby tavern d1 big",
-    "post astor market",
-    "post astor docks",
-    "post barnaby station",
-    "go",
-    "post barnaby tavern",
-    "post barnaby park",
-  ])
+  var game = second_day()
   posted = reply_to(edit game, ["post astor market"])
   expect posted.contains("\nA ░░░░░░░░░░░░░░░╔═══ ASTOR ═══╗")
   expect posted.ends_with("Spending £1.65 of £27.49.")
 }
 
 test "the foreman stays at eye level if thick paste, or a tear on the cart, lets the poster last" {
-  (orders, cost) =
-    each(("post zamboni park thick", "£0.70"), ("tear park g20; post zamboni park", "£0.55"))
-  var game = Game(20)
-  posted = reply_to(edit game, ["accept zamboni"] + orders.split_text("; ").list())
+  (orders, cost): (List<Str>, Str) =
+    each((["post zamboni park thick"], "£0.70"), (["tear park g20", "post zamboni park"], "£0.55"))
+  var game = game_after(20, ["accept zamboni"])
+  posted = reply_to(edit game, orders)
   expect posted.contains("\nD ╔══ ZAMBONI ══╗") and posted.ends_with("Spending {cost} of £30.00.")
 }
 
 test "the foreman won't cover a word to make a poster last, but I may" {
-  var game = Game(20)
-  _ = reply_to(edit game, ["accept zamboni", "accept quill", "post quill park a14"])
+  var game = game_after(20, ["accept zamboni", "accept quill", "post quill park a14"])
   his = reply_to(edit game, ["post zamboni park"])
   expect his.contains("\nD ╔══ ZAMBONI ══╗") and his.ends_with("\nThat won't last the night.")
 
@@ -289,25 +277,24 @@ test "the foreman won't cover a word to make a poster last, but I may" {
 }
 
 test "a promise counts the most-read poster on a wall, which may not be the one that pays" {
-  (orders, pay, progress) = each(
+  (orders, pay, progress): (List<Str>, Str, Str) = each(
     // The small poster hides the big one's message, and earns more from fewer readers.
-    ("post molar station d1 big; post molar station g3", "£2.16 ", "900 of 5,500"),
+    (["post molar station d1 big", "post molar station g3"], "£2.16 ", "900 of 5,500"),
     // A poster in the high rows earns more than one whose message another client hides.
     (
-      "post molar station e1; post yankle station f1; post molar station a22",
+      ["post molar station e1", "post yankle station f1", "post molar station a22"],
       "£1.44 ",
       "540 of 5,500",
     ),
-    ("post molar station d1 big; post yankle station g3", "£1.80*", "900 of 5,500"),
+    (["post molar station d1 big", "post yankle station g3"], "£1.80*", "900 of 5,500"),
     // Both names show, but the wall counts once.
-    ("post molar station d1 big; post molar station d22", "£3.00*", "900 of 5,500"),
+    (["post molar station d1 big", "post molar station d22"], "£3.00*", "900 of 5,500"),
     // The small poster hides the big one's name.
-    ("post molar station d1 big; post molar station f3", "£1.80*", "540 of 5,500"),
+    (["post molar station d1 big", "post molar station f3"], "£1.80*", "540 of 5,500"),
   )
-  var game = Game(2)
-  _ = reply_to(edit game, ["accept molar"])
-  if orders.contains("yankle") { _ = reply_to(edit game, ["accept yankle"]) }
-  morning = reply_to(edit game, orders.split_text("; ").list() + ["go"])
+  var game = game_after(2, ["accept molar"])
+  if orders.any(order => order.contains("yankle")) { _ = reply_to(edit game, ["accept yankle"]) }
+  morning = reply_to(edit game, orders + ["go"])
   expect morning.contains("\n  MOLAR          {pay}")
   expect morning.contains("\n  MOLAR, dentist                    40p   day 11        {progress}")
 }

@@ -1,6 +1,6 @@
 // Particular games, each of which pins down how some event is told.
 import ./game { Game }
-import ./samples { reply_to }
+import ./samples { game_after, reply_to }
 import ./session { answer }
 
 const rules: Str = embed "rules.txt"
@@ -87,12 +87,8 @@ test "an empty till buys no poster, and the next morning brings the bailiffs" {
 }
 
 test "an estimate looks beyond the forecast, and the Snipes spoil it and then take revenge" {
-  var game = Game(1)
-  _ = reply_to(edit game, [
-    "accept crowne",
-    "post crowne station a1 big thick",
-    "post crowne market",
-  ])
+  var game =
+    game_after(1, ["accept crowne", "post crowne station a1 big thick", "post crowne market"])
   expect reply_to(edit game, ["estimate crowne"]) == """
     CROWNE, if nobody pastes or tears after your crew tonight:
       Day 2: +780 makes 780 of 4,600.
@@ -131,12 +127,8 @@ test "an estimate looks beyond the forecast, and the Snipes spoil it and then ta
 }
 
 test "a client's old posters earn again under a new contract" {
-  var game = Game(7)
-  _ = reply_to(edit game, [
-    "accept barnaby",
-    "post barnaby tavern a1 thick",
-    "post barnaby park a1 thick",
-  ])
+  var game =
+    game_after(7, ["accept barnaby", "post barnaby tavern a1 thick", "post barnaby park a1 thick"])
   expect reply_to(edit game, ["go", "go", "go"])
     .contains("\n  Stake lost to BARNABY: 960 readers of 1,600 promised                 -£4.50\n")
   expect not reply_to(edit game, ["go"]).contains("\n  BARNABY  ")

@@ -1,15 +1,8 @@
 import ./game { Game }
-import ./samples { big, last_night, reply_to, small }
+import ./samples { big, last_night, market_pile, reply_to, second_day, small, station_pair }
 
 test "a wall's estimate tells a sheet that peels from one that's dragged" {
-  var game = Game(4)
-  _ = reply_to(edit game, [
-    "accept quill",
-    "accept barnaby",
-    "post quill market d7",
-    "post barnaby market c5 big",
-    "post quill market d7 thick",
-  ])
+  var game = market_pile()
   expect reply_to(edit game, ["estimate market"]) == """
       MARKET: 600 keen on candidates           Morning of day 2
       1   5    10   15   20   25   30   35     1   5    10   15   20   25   30   35
@@ -33,13 +26,7 @@ test "a wall's estimate tells a sheet that peels from one that's dragged" {
 }
 
 test "a sheet that's to be torn down isn't listed, until the tear is taken back" {
-  var game = Game(4)
-  _ = reply_to(edit game, [
-    "accept quill",
-    "accept barnaby",
-    "post quill station d1 big",
-    "post barnaby station g3",
-  ])
+  var game = station_pair()
   expect reply_to(edit game, ["tear station g3", "estimate station"]) == """
       STATION: 900 keen on dentists            Morning of day 2
       1   5    10   15   20   25   30   35     1   5    10   15   20   25   30   35
@@ -80,20 +67,8 @@ test "a sheet that's to be torn down isn't listed, until the tear is taken back"
 }
 
 test "a name comes back into view on the morning after a rival's sheet falls" {
-  var game = Game(8)
-  _ = reply_to(edit game, [
-    "accept barnaby",
-    "accept astor",
-    "post barnaby tavern d1 big",
-    "post astor market",
-    "post astor docks",
-    "post barnaby station",
-    "go",
-    "post barnaby tavern",
-    "post barnaby park",
-    "post astor market d1",
-  ])
-  expect reply_to(edit game, ["estimate market"]) == """
+  var game = second_day()
+  expect reply_to(edit game, ["post astor market d1", "estimate market"]) == """
       MARKET: 600 keen on candidates           Morning of day 3
       1   5    10   15   20   25   30   35     1   5    10   15   20   25   30   35
     A ░░░░░░░░░░░░░░░░░░░░░░░░░░░░░░░░░░░░   A ░░░░░░░░░░░░░░░░░░░░░░░░░░░░░░░░░░░░
