@@ -1,6 +1,12 @@
+import ./drawn { Order, PostOrTear, sign_and_play }
+import ./game { Game, rich_game }
 import ./poster { Format, Spot }
 import ./reading { read_sheet }
-import ./samples { AnyPlacement, crowded_wall, harm_done, small, wall_of }
+import ./samples {
+  AnyPlacement, crowded_wall, game_after, harm_done, reply_to, second_day, small, wall_of,
+}
+import ./town { Site }
+import ./weather { rain_on }
 
 const hobb_poster = Poster { client: :hobb, format: :small, crew: :player }
 
@@ -86,4 +92,110 @@ test "the foreman takes a thicker pile, rather than be dragged down with a sheet
   (weather, column) = each((Weather.dry, 0), (Weather.drizzle, 1))
   expect foremans_choice(wall, hobb_poster, :thick, [:hobb], weather).corner
     == Spot { column, row: 3 }
+}
+
+test "the foreman allows for posters that are still on the cart" {
+  var game = Game(1)
+  client = game.accept(game.book.offers[0].client).client
+  shown = reply_to(edit game, ["post {client.name} park", "post {client.name} park"])
+  expect shown.count(client.title) == 2 and shown.count(client.message) == 2
+}
+
+test "the foreman spares my other clients' posters too" {
+  var game = game_after(2, ["accept molar", "accept yankle"])
+  site = each(Site.all).name
+  shown = reply_to(edit game, [
+    "post molar {site} d1 big",
+    "post molar {site} g22",
+    "post yankle {site} big",
+  ])
+  expect shown.contains("M O L A R") and shown.contains(" MOLAR ") and shown.contains("Y A N K L E")
+}
+
+test "the foreman doesn't cover a word that shows to spare one that's already hidden" {
+  var game = game_after(1, ["accept crowne", "accept yankle", "accept molar"])
+
+  // Molar's small poster hides Yankle's message, so a big one at C18 would spoil nothing more.
+  shown = reply_to(edit game, [
+    "post crowne park a10",
+    "post yankle park f8",
+    "post molar park g5",
+    "post molar park big",
+  ])
+  expect ["CROWNE", "Teeth Bought", "YANKLE", "MOLAR", "M O L A R"].all(
+    text => shown.contains(text)
+  )
+  expect shown.count("Gas on Demand") == 2
+}
+
+test "the foreman doesn't leave eye level to spare the message of a name that he covers" {
+  var game = game_after(1, ["accept crowne", "accept yankle"])
+
+  // Wherever a big poster goes, it covers a name in the middle of the wall.
+  shown = reply_to(edit game, ["post crowne station e11", "post yankle station big"])
+  row = shown.lines().first_where(line => line.contains("Y A N K L E")) else panic("no name")
+  expect row[0] is 'D'..='I'
+}
+
+test "the foreman leaves eye level for a spot that lasts the night" {
+  var game = Game(20)
+  posted = reply_to(edit game, ["accept zamboni", "post zamboni park"])
+  expect posted.contains("\nA ╔══ ZAMBONI ══╗") and posted.ends_with("Spending £0.55 of £30.00.")
+  expect reply_to(edit game, ["go"])
+    .contains("\n  ZAMBONI            -        -        -        -    £0.70        -     £0.70\n")
+}
+
+test "the foreman goes by tonight's weather on a later day too" {
+  var game = second_day()
+  posted = reply_to(edit game, ["post astor market"])
+  expect posted.contains("\nA ░░░░░░░░░░░░░░░╔═══ ASTOR ═══╗")
+  expect posted.ends_with("Spending £1.65 of £27.49.")
+}
+
+test "the foreman stays at eye level if thick paste, or a tear on the cart, lets the poster last" {
+  (orders, cost): (List<Str>, Str) =
+    each((["post zamboni park thick"], "£0.70"), (["tear park g20", "post zamboni park"], "£0.55"))
+  var game = game_after(20, ["accept zamboni"])
+  posted = reply_to(edit game, orders)
+  expect posted.contains("\nD ╔══ ZAMBONI ══╗") and posted.ends_with("Spending {cost} of £30.00.")
+}
+
+test "the foreman won't cover a word to make a poster last, but I may" {
+  var game = game_after(20, ["accept zamboni", "accept quill", "post quill park a14"])
+  his = reply_to(edit game, ["post zamboni park"])
+  expect his.contains("\nD ╔══ ZAMBONI ══╗") and his.ends_with("\nThat won't last the night.")
+
+  mine = reply_to(edit game, ["undo", "post zamboni park a1"])
+  expect mine.contains("\nB ║See Live Eels║read for All║") and mine.ends_with("£1.10 of £30.00.")
+}
+
+test "the foreman's poster only falls if it would have at every spot that does no more harm" (
+  seed: Int,
+  site: Site,
+  nights: [([PostOrTear; 2], Format, Paste); 8],
+) {
+  set_time_limit(120s)
+  var game = rich_game(seed)
+  for (orders, format, paste) in nights {
+    for order in orders { sign_and_play(edit game, Order { ..order, site }) }
+    (wall, clients) = (game.planned_town().wall(site), game.clients())
+    reply = reply_to(edit game, ["post {clients[0].name} {site.name} {format.name} {paste.name}"])
+    weather = game.pass_night().news.weather
+    if reply.starts_with("There isn't enough") { continue }
+
+    id = wall.sheets.size
+    his = game.town.wall(site).sheets[id]
+    expect reply.ends_with("That won't last the night.") == not his.is_up()
+    if his.is_up() { continue }
+
+    harm = harm_done(wall, his.placement, clients)
+    for other in placements_of(his.placement.poster) {
+      if harm_done(wall, other, clients) > harm { continue }
+
+      var tried = copy wall
+      tried.paste(other, paste.grip)
+      rain_on(edit tried, weather)
+      expect not tried.sheets[id].is_up()
+    }
+  }
 }

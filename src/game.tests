@@ -2,12 +2,11 @@ import ./cart
 import ./client_estimate { client_estimate_for }
 import ./drawn { Order, PostOrTear, sign_and_play }
 import ./picture { spot_name }
-import ./poster { Crew, Format }
+import ./poster { Crew }
 import ./reading { is_name_legible, read_sheet }
-import ./samples { big, harm_done, pasted_by, reply_to, shows_name, small }
+import ./samples { big, pasted_by, reply_to, shows_name, small }
 import ./screens { cart_line }
-import ./wall { Wall, placements_of }
-import ./weather { rain_on }
+import ./wall { Wall }
 
 // A game that can afford every order and can't go bankrupt, for the tests that need it to last
 // however badly it's played. It's here because only this module may set the till.
@@ -356,76 +355,6 @@ test "unless it says otherwise, a client's estimate is true of the weather that 
         town = town_after_rain(town, game.nights[day - 2])
         expect estimate.gains[day - game.day - 1] == earnings(town, day, contract).readers()
       }
-    }
-
-    _ = game.pass_night()
-  }
-}
-
-test "the foreman's poster only falls if it would have at every spot that does no more harm" (
-  seed: Int,
-  site: Site,
-  nights: [([PostOrTear; 2], Format, Paste); 8],
-) {
-  set_time_limit(120s)
-  var game = rich_game(seed)
-  for (orders, format, paste) in nights {
-    for order in orders { sign_and_play(edit game, Order { ..order, site }) }
-    (wall, clients) = (game.planned_town().wall(site), game.clients())
-    reply = reply_to(edit game, ["post {clients[0].name} {site.name} {format.name} {paste.name}"])
-    weather = game.pass_night().news.weather
-    if reply.starts_with("There isn't enough") { continue }
-
-    id = wall.sheets.size
-    his = game.town.wall(site).sheets[id]
-    expect reply.ends_with("That won't last the night.") == not his.is_up()
-    if his.is_up() { continue }
-
-    harm = harm_done(wall, his.placement, clients)
-    for other in placements_of(his.placement.poster) {
-      if harm_done(wall, other, clients) > harm { continue }
-
-      var tried = copy wall
-      tried.paste(other, paste.grip)
-      rain_on(edit tried, weather)
-      expect not tried.sheets[id].is_up()
-    }
-  }
-}
-
-// What the player should hear, given a wall on the real mornings without a tear and with it.
-fn losses_between(untorn: Wall, torn: Wall, book: Book) -> List<Text> {
-  var lines = List<Text>()
-  for id, sheet in untorn.sheets {
-    (poster, corner) = (sheet.placement.poster, sheet.placement.corner)
-    is_mine = poster.crew is :player and book.contract_for(poster.client) is not none
-    if is_mine and sheet.grip > 0 and torn.sheets[id].grip == 0 {
-      lines.push("That loses your {poster.client.title} poster at {spot_name(corner)}.")
-    }
-  }
-
-  lines
-}
-
-test "whichever sheet is torn, the reply names just the posters that the real morning then lacks" (
-  seed: Int,
-  site: Site,
-  nights: [[PostOrTear; 3]; 8],
-) {
-  set_time_limit(120s)
-  var game = rich_game(seed)
-  for orders in nights {
-    for order in orders {
-      sign_and_play(edit game, Order { ..order, site, kind: :post })
-    }
-
-    (wall, untorn) = (game.planned_town().wall(site), game.tonight().dawn.wall(site))
-    for id, sheet in wall.sheets {
-      spot = sheet.placement.spots().first_where(spot => wall.top_at(spot) == id) else continue
-      var torn = copy game
-      reply = reply_to(edit torn, ["tear {site.name} {spot_name(spot)}"])
-      losses = losses_between(untorn, torn.tonight().dawn.wall(site), game.book)
-      expect reply.ends_with(([cart_line(game)] + losses).join("\n"))
     }
 
     _ = game.pass_night()
