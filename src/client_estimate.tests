@@ -1,4 +1,7 @@
+import ./drawn { Order, PostOrTear, sign_and_play }
+import ./game { real_weather_before, rich_game }
 import ./samples { game_after, last_night, reply_to, small }
+import ./weather { town_after_rain }
 
 test "a second copy on a wall adds no readers, and a poster on another wall does" {
   var game = Game(7)
@@ -231,4 +234,30 @@ test "rain matters if a drizzle would uncover a name, though a downpour would br
   expect Weather.all.map(weather => readers_on(after_rain(wall, weather), :park, 5, molar_until(5)))
     == [0, 90, 0]
   expect could_rain_matter(wall, :park, 5, molar_until(5))
+}
+
+test "unless it says otherwise, a client's estimate is true of the weather that really comes" (
+  seed: Int,
+  site: Site,
+  nights: [[PostOrTear; 3]; 8],
+) {
+  var game = rich_game(seed)
+  for orders in nights {
+    for order in orders { sign_and_play(edit game, Order { ..order, site }) }
+    for contract in game.book.signed {
+      estimate = client_estimate_for(game, contract)
+      var town = game.planned_town()
+      for day in game.day + 1..=contract.last_day {
+        if estimate.unsure_from == day {
+          expect day == game.day + 4
+          break
+        }
+
+        town = town_after_rain(town, real_weather_before(game, day))
+        expect estimate.gains[day - game.day - 1] == earnings(town, day, contract).readers()
+      }
+    }
+
+    _ = game.pass_night()
+  }
 }

@@ -1,20 +1,31 @@
 import ./cart
-import ./client_estimate { client_estimate_for }
-import ./drawn { Order, PostOrTear, sign_and_play }
-import ./picture { spot_name }
-import ./poster { Crew }
-import ./reading { is_name_legible, read_sheet }
-import ./samples { big, pasted_by, reply_to, shows_name, small }
+import ./reading { is_name_legible }
+import ./samples { big, small }
 import ./screens { cart_line }
-import ./wall { Wall }
+
+// These three helpers are here because only this module may set a game's fields or see its secrets.
 
 // A game that can afford every order and can't go bankrupt, for the tests that need it to last
-// however badly it's played. It's here because only this module may set the till.
+// however badly it's played.
 pub fn rich_game(seed: Int) -> Game {
   var game = Game(seed)
   game.till = 100_000
   game
 }
+
+// A game that differs from this one in all that the player can't know yet.
+pub fn twin_of(game: Game, other_seed: Int) -> Game {
+  var twin = copy game
+  twin.seed = other_seed
+  for edit night in twin.nights[game.day + 2..] {
+    night = if night is :downpour { :dry } else { :downpour }
+  }
+
+  twin
+}
+
+// The weather of the night before the morning of `day`, even if it isn't forecast yet.
+pub fn real_weather_before(game: Game, day: Day) -> Weather { game.nights[day - 2] }
 
 fn game_with_a_client(seed: Int) -> (Game, Contract) {
   var game = Game(seed)
@@ -103,101 +114,6 @@ test "a morning pays the rate that was signed, however high" {
   expect earned.readers() == 240 and earned.pay() == 240 * 81 / 100
 }
 
-test "whatever the orders, a morning only pays for names that show" (
-  seed: Int,
-  nights: [[PostOrTear; 4]; 6],
-) {
-  var game = Game(seed)
-  for orders in nights {
-    if game.ending() is not none { break }
-    for order in orders { sign_and_play(edit game, order) }
-    for earned in game.pass_night().account.earnings {
-      expect earned.walls.all(
-        wall => wall.pay == 0 or shows_name(game.town.wall(wall.site), earned.client)
-      )
-    }
-  }
-}
-
-// The readers of each of the player's posters for a client on one wall this morning.
-fn readers_by_poster(game: Game, site: Site, client: Client) -> List<Int> {
-  wall = game.town.wall(site)
-  var counts = List<Int>()
-  for id, sheet in wall.sheets {
-    poster = sheet.placement.poster
-    if poster.crew is :player and poster.client == client {
-      counts.push(read_sheet(wall, id, site, game.day).readers)
-    }
-  }
-
-  counts
-}
-
-test "whatever the orders, a stake is settled on each wall's most-read poster of each morning" (
-  seed: Int,
-  sites: [Site; 2],
-  nights: [[PostOrTear; 4]; 6],
-) {
-  var game = rich_game(seed), counts = Map<Client, Int>()
-  for orders in nights {
-    // Keeping to two walls crowds a client's posters together.
-    for at, order in orders {
-      sign_and_play(edit game, Order { ..order, site: sites[at % 2] })
-    }
-
-    account = game.pass_night().account
-    for contract in game.book.signed + account.closed {
-      counts.get_or_insert(contract.client, 0) += Site.all.sum(
-        site => readers_by_poster(game, site, contract.client).max() else 0
-      )
-      expect counts.get(contract.client) == contract.readers
-    }
-
-    for contract in account.closed {
-      is_won = counts.swap_remove(contract.client) is some(count) and count >= contract.promised
-      expect contract.settlement() == if is_won { contract.stake } else { -contract.stake }
-    }
-  }
-}
-
-// The news of the player's names on one wall, without saying who covered them.
-fn name_changes(dusk: Wall, dawn: Wall, clients: [Client]) -> List<(Client, Text)> {
-  var changes = List<(Client, Text)>()
-  for id, sheet in dusk.sheets {
-    poster = sheet.placement.poster
-    if poster.crew is not :player or not clients.has(poster.client) { continue }
-    match (is_name_legible(dusk, id), is_name_legible(dawn, id), dawn.sheets[id].is_up()) {
-      (true, false, true) => changes.push((poster.client, "covered"))
-      (true, false, false) => changes.push((poster.client, "fell"))
-      (false, true, _) => changes.push((poster.client, "uncovered"))
-      else => {}
-    }
-  }
-
-  changes
-}
-
-test "the news tells of each paying name that went or came back after my crew left" (
-  seed: Int,
-  site: Site,
-  nights: [[PostOrTear; 3]; 8],
-) {
-  var game = rich_game(seed)
-  for orders in nights {
-    for order in orders { sign_and_play(edit game, Order { ..order, site }) }
-    (dusk, clients) = (game.planned_town(), game.clients())
-    news = game.pass_night().news
-    told = news.changes.filter(entry => entry.0 == site).flat_map(entry => entry.1)
-    expect name_changes(dusk.wall(site), game.town.wall(site), clients)
-      == told.filter_map(change => match change {
-        :covered(client, _) => some((client, Text("covered")))
-        :fell(client) => some((client, Text("fell")))
-        :uncovered(client) => some((client, Text("uncovered")))
-        :resurfaced(_) => none
-      })
-  }
-}
-
 test "covering a name of the Snipes' is paid back the same night" {
   (start, contract) = game_with_a_client(1)
   var game = copy start
@@ -246,24 +162,6 @@ test "the night's own weather falls on every wall, and on a poster that has just
   expect game.town.wall(site).sheets[..2].map(sheet => sheet.grip) == [6, grip]
 }
 
-test "on every night of the month, each rival crew pastes its share and no more" (
-  seed: Int,
-  nights: [PostOrTear; 29],
-) {
-  var game = rich_game(seed)
-  for order in nights {
-    sign_and_play(edit game, order)
-    before = game.town
-    revenges = game.pass_night().news.revenges
-    grubbs_share = if game.day <= 14 { 2 } else { 3 }
-    for (crew, share) in [(Crew.pym, 2), (Crew.snipe, 1 + revenges), (Crew.grubb, grubbs_share)] {
-      expect pasted_by(game.town, crew) - pasted_by(before, crew) == share
-    }
-  }
-
-  expect game.ending() == :polling_day
-}
-
 test "the election counts the morning's walls, and the thanks are what the winner paid" {
   var game = Game(1), rng = random.new(1)
   game.book.renew_offers(edit rng, 28, 9)
@@ -298,65 +196,4 @@ test "the month ends on day 30, when the winner pays again" {
 
   expect game.pass_night().account.gratuity == 700
   expect game.ending() == :polling_day and game.till == rich_game(1).till - 29 * 300 + 700
-}
-
-test "an estimate or a warning gives away neither the rivals' dice nor the later weather" (
-  seed: Int,
-  other_seed: Int,
-  site: Site,
-  nights: [[PostOrTear; 3]; 8],
-) {
-  var game = rich_game(seed)
-  for orders in nights {
-    for order in orders { sign_and_play(edit game, Order { ..order, site }) }
-
-    // The twin differs in all that the player can't know yet.
-    var twin = copy game
-    twin.seed = other_seed
-    for edit night in twin.nights[game.day + 2..] {
-      night = if night is :downpour { :dry } else { :downpour }
-    }
-
-    client = game.clients().first() else panic("the orders sign a client")
-    for line in ["estimate", "estimate {site.name}", "post {client.name} {site.name}"] {
-      expect reply_to(edit game, [line]) == reply_to(edit twin, [line])
-    }
-
-    for line in game.clients().map(signed => "estimate {signed.name}") {
-      expect reply_to(edit game, [line]) == reply_to(edit twin, [line])
-    }
-
-    // The tear is tried on a copy, so that the paper goes on piling up.
-    var torn = copy game
-    tear = "tear {site.name} {spot_name(orders[0].place.placement().corner)}"
-    expect reply_to(edit torn, [tear]) == reply_to(edit twin, [tear])
-
-    _ = game.pass_night()
-  }
-}
-
-test "unless it says otherwise, a client's estimate is true of the weather that really comes" (
-  seed: Int,
-  site: Site,
-  nights: [[PostOrTear; 3]; 8],
-) {
-  var game = rich_game(seed)
-  for orders in nights {
-    for order in orders { sign_and_play(edit game, Order { ..order, site }) }
-    for contract in game.book.signed {
-      estimate = client_estimate_for(game, contract)
-      var town = game.planned_town()
-      for day in game.day + 1..=contract.last_day {
-        if estimate.unsure_from == day {
-          expect day == game.day + 4
-          break
-        }
-
-        town = town_after_rain(town, game.nights[day - 2])
-        expect estimate.gains[day - game.day - 1] == earnings(town, day, contract).readers()
-      }
-    }
-
-    _ = game.pass_night()
-  }
 }

@@ -1,3 +1,4 @@
+import ./drawn { PostOrTear, sign_and_play }
 import ./game { rich_game }
 import ./reading { is_name_legible }
 import ./samples { AnyPlacement, crowded_wall, pasted_by, reply_to, small, spoiled_by, wall_of }
@@ -8,6 +9,24 @@ test "Grubb never touches the top three rows" (seed: Int, day: Day) {
   placements = Site.all.flat_map(site => town.wall(site).sheets.map(sheet => sheet.placement))
   expect placements.size == if day <= 14 { 5 } else { 6 }
   expect placements.all(placed => placed.poster.crew is not :grubb or placed.corner.row >= 3)
+}
+
+test "on every night of the month, each rival crew pastes its share and no more" (
+  seed: Int,
+  nights: [PostOrTear; 29],
+) {
+  var game = rich_game(seed)
+  for order in nights {
+    sign_and_play(edit game, order)
+    before = game.town
+    revenges = game.pass_night().news.revenges
+    grubbs_share = if game.day <= 14 { 2 } else { 3 }
+    for (crew, share) in [(Crew.pym, 2), (Crew.snipe, 1 + revenges), (Crew.grubb, grubbs_share)] {
+      expect pasted_by(game.town, crew) - pasted_by(before, crew) == share
+    }
+  }
+
+  expect game.ending() == :polling_day
 }
 
 test "Grubb takes on one hand for day 15, and no other for polling day" {

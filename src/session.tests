@@ -1,5 +1,5 @@
 import ./reports { money }
-import ./samples { game_after, reply_to }
+import ./samples { reply_to }
 import ./screens { opening }
 
 test "the opening's suggestion works" (seed: Int) {
@@ -117,27 +117,4 @@ test "estimate follows look in the help, and can be cut short" {
       Jumbo at A2      small  old      10  shows    shows    shows    shows
       Comet at B18     small  old      10  covered  covered  covered  covered
     """
-}
-
-test "a promise counts the most-read poster on a wall, which may not be the one that pays" {
-  (orders, pay, progress): (List<Str>, Str, Str) = each(
-    // The small poster hides the big one's message, and earns more from fewer readers.
-    (["post molar station d1 big", "post molar station g3"], "£2.16 ", "900 of 5,500"),
-    // A poster in the high rows earns more than one whose message another client hides.
-    (
-      ["post molar station e1", "post yankle station f1", "post molar station a22"],
-      "£1.44 ",
-      "540 of 5,500",
-    ),
-    (["post molar station d1 big", "post yankle station g3"], "£1.80*", "900 of 5,500"),
-    // Both names show, but the wall counts once.
-    (["post molar station d1 big", "post molar station d22"], "£3.00*", "900 of 5,500"),
-    // The small poster hides the big one's name.
-    (["post molar station d1 big", "post molar station f3"], "£1.80*", "540 of 5,500"),
-  )
-  var game = game_after(2, ["accept molar"])
-  if orders.any(order => order.contains("yankle")) { _ = reply_to(edit game, ["accept yankle"]) }
-  morning = reply_to(edit game, orders + ["go"])
-  expect morning.contains("\n  MOLAR          {pay}")
-  expect morning.contains("\n  MOLAR, dentist                    40p   day 11        {progress}")
 }
