@@ -7,7 +7,7 @@ import ./foresight { foreseen }
 import ./game { Game }
 import ./reading { takings }
 import ./reports { gain_text, money }
-import ./town { Day, Site, Town }
+import ./town { Day, Site }
 import ./wall { Wall }
 import ./weather { Weather, after_rain }
 
