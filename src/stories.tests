@@ -4,6 +4,7 @@ import ./samples { game_after, reply_to }
 import ./session { answer }
 
 const rules: Str = embed "rules.txt"
+const readme: Str = embed "../README.md"
 
 // The morning that the last of the lines brings, from below its walls.
 fn news_after(edit game: Game, lines: [Str]) -> Text {
@@ -195,4 +196,17 @@ test "a month's work for the candidates ends with the mayor's thanks" {
     You began with £30.00, and end with £134.14.
     It's an honest living, if a sticky one.
     """
+}
+
+test "the README's example runs as shown" {
+  var game = Game(1)
+  exchanges = readme.split_text("\n    > ").list()[1..]
+  expect not exchanges.is_empty()
+  for exchange in exchanges {
+    lines = exchange.lines()
+    reply = reply_to(edit game, [lines[0]])
+    end = lines[1..].find_where(line => not line.is_empty() and not line.starts_with("    "))
+    shown = lines[1..][..end else lines.size - 1].map(line => line.trim_prefix("    ")).join("\n")
+    for piece in "\n{shown}\n".split_text("\n...\n") { expect reply.contains(piece.trim()) }
+  }
 }
