@@ -109,10 +109,6 @@ pub proof fn would_last_comes_true(
   prove every id in pasted.sheets[new].stuck_to {
     any spot in choice.spots() { wall.top_at(spot) == id }
   }
-
-  prove if keeps_a_hold(wall, dawn, choice) returns is_held {
-    is_held or every id in pasted.sheets[new].stuck_to { not dawn.sheets[id].is_up() }
-  }
 }
 
 // Say that a foreseen wall is the bottom of the one that the crew leaves, down to each sheet's

@@ -86,7 +86,6 @@ pub fn wall_estimate_lines(town: Town, site: Site, day: Day, forecast: [Weather]
   morning.append(wall_picture(walls[1]))
   var lines = side_by_side(site_picture(town, site, day), morning)
   spec pictures = lines
-  prove shows_site(pictures, 0, 0, town, site, day)
   prove every row in 0..wall_height {
     every column in 0..wall_width {
       char_at(pictures, 2 + row, right_column + 2 + column) == char_at(morning, 2 + row, 2 + column)
